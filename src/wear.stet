@@ -2,8 +2,9 @@
 
 import time { Date }
 
+pub type Hundredths = Decimal(2)
+
 // The upper bounds are far beyond any vehicle, and keep the arithmetic within an Int.
-type Hundredths = Decimal(2)
 pub type Amount = Hundredths where 0 <= it <= 10_000_000
 pub type Factor = Hundredths where 1 <= it <= 1000
 pub type Crossings = Int where 0 <= it <= 10_000
