@@ -1,0 +1,164 @@
+// The foreman's services, the tasks in each, and which services include which.
+
+import ./task { Limits, Task }
+import ./wear { Factors }
+
+pub type Name = Text where not it.is_blank(), "can't be blank"
+
+// A service as the foreman writes it.
+pub data Service {
+  name: Name,
+  limits: Limits = Limits {},  // for those of its own tasks that don't give theirs
+  includes: List<Name> = [],   // smaller services, which are listed before it
+  tasks: List<Item>,
+}
+
+pub data Item {
+  name: Name,
+  limits: Limits = Limits {},
+  factors: Factors = Factors {},
+  is_mandatory: Bool = true,
+}
+
+pub type Problem =
+  | no_services
+  | no_tasks(service: Text)
+  | repeated_name(name: Text)
+  | not_listed_before(service: Text, included: Text)
+  | no_limit(task: Text)
+  | idle_factor(task: Text)
+
+Problem is Shown {
+  fn text(self) -> Text {
+    match self {
+      :no_services => "there are no services"
+      :no_tasks(service) => "\"{service}\" has no tasks of its own, so it would never fall due"
+      :repeated_name(name) => "\"{name}\" is the name of more than one service or task"
+      :not_listed_before(service, included) =>
+        "\"{service}\" includes \"{included}\", which isn't a service that's listed before it"
+      :no_limit(task) => "\"{task}\" has no limit, so it would never fall due"
+      :idle_factor(task) => "\"{task}\" has a wear factor, but no limit that it could count against"
+    }
+  }
+}
+
+pub type Schedule {
+  pub readonly services: List<Service>,
+  pub readonly tasks: List<Task>,  // those of every service, in order
+}
+  // No service holds itself or a later one.
+  claim every j in 0..@services.size {
+    every i in 0..=j { not holds(@services[i], @services[j].name) }
+  }
+
+spec fn holds(service: Service, name: Str) -> Bool {
+  (any included in service.includes { included == name })
+    or any item in service.tasks { item.name == name }
+}
+
+pub fn Schedule.new(take services: List<Service>) -> Schedule {
+  // With nothing to check, every vehicle would be cleared.
+  if services.is_empty() { fail Problem.no_services }
+
+  var names = Set<Text>(), service_names = Set<Text>(), tasks = List<Task>()
+  for at, service in services {
+    invariant every name in service_names { names.has(name) }
+    invariant every i in 0..at, name: Text {
+      if holds(services[i], name) { names.has(name) }
+    }
+
+    invariant every j in 0..at {
+      every i in 0..=j { not holds(services[i], services[j].name) }
+    }
+
+    if service.tasks.is_empty() { fail Problem.no_tasks(service.name) }
+
+    // Since a service only includes earlier ones, none can include itself.
+    for included in service.includes {
+      if not service_names.has(included) { fail Problem.not_listed_before(service.name, included) }
+    }
+
+    reserve_name(edit names, service.name)
+    service_names.add(service.name)
+    spec taken = names
+    for done, item in service.tasks {
+      invariant every name in taken { names.has(name) }
+      invariant every i in 0..done {
+        names.has(service.tasks[i].name) and service.tasks[i].name != service.name
+      }
+
+      reserve_name(edit names, item.name)
+      tasks.push(task_for(item, service.limits))
+    }
+  }
+
+  Schedule { services, tasks }
+}
+
+fn reserve_name(edit names: Set<Text>, name: Str) {
+  if names.has(name) { fail Problem.repeated_name(name) }
+  names.add(name)
+}
+
+fn task_for(item: Item, inherited: Limits) -> Task {
+  limits = Limits {
+    km: item.limits.km else inherited.km,
+    hours: item.limits.hours else inherited.hours,
+    days: item.limits.days else inherited.days,
+  }
+
+  if limits == Limits {} { fail Problem.no_limit(item.name) }
+  if has_idle_factor(item.factors, limits) { fail Problem.idle_factor(item.name) }
+  Task { name: item.name, limits, factors: item.factors, is_mandatory: item.is_mandatory }
+}
+
+// Such a factor would let the foreman believe that the terrain is being counted when it isn't.
+fn has_idle_factor(factors: Factors, limits: Limits) -> Bool {
+  multiplies = factors.dust > 1 or factors.corrugation > 1
+  limits.km is none and (factors.crossing_km > 0 or (multiplies and limits.hours is none))
+}
+
+pub fn Schedule.has_name(self, name: Str) -> Bool {
+  @services.any(service => service.name == name) or @tasks.any(task => task.name == name)
+}
+
+// Returns these names, and those of all the services and tasks inside them, however deep.
+pub fn Schedule.expand(self, names: [Text]) -> Set<Text> {
+  // All that's inside a service that's found is found too, and nothing else is.
+  claim every name in names { result.has(name) }
+  claim every service in @services, name: Text {
+    if result.has(service.name) and holds(service, name) { result.has(name) }
+  }
+
+  claim every name in result {
+    names.has(name)
+      or any service in @services { result.has(service.name) and holds(service, name) }
+  }
+
+  var found = Set.of(names)
+
+  // Going backward meets each service after all those that could include it.
+  for at, service in reverse @services {
+    invariant every name in names { found.has(name) }
+    invariant every i in at..@services.size, name: Text {
+      if found.has(@services[i].name) and holds(@services[i], name) { found.has(name) }
+    }
+
+    invariant every name in found {
+      names.has(name) or any outer in @services { found.has(outer.name) and holds(outer, name) }
+    }
+
+    if found.has(service.name) { add_parts(edit found, service) }
+  }
+
+  found
+}
+
+fn add_parts(edit found: Set<Text>, service: Service) {
+  claim every name: Text {
+    found.has(name) == ((old found).has(name) or holds(service, name))
+  }
+
+  found.extend(service.includes)
+  found.extend(service.tasks.map(item => item.name))
+}

@@ -1,0 +1,66 @@
+const yearly = Limits { days: 365 }
+
+fn service(name: Name, includes: List<Name>, task: Name) -> Service {
+  Service { name, limits: yearly, includes, tasks: [Item { name: task }] }
+}
+
+fn with_item(limits: Limits, item: Item) -> Schedule {
+  Schedule.new([Service { name: "minor", limits, tasks: [item] }])
+}
+
+test "a service covers the ones inside it, and never a larger one" {
+  schedule = Schedule.new([
+    service("check", [], "grease"),
+    service("minor", ["check"], "oil"),
+    service("chassis", ["check"], "shocks"),
+    service("major", ["chassis", "minor"], "coolant"),
+  ])
+
+  expect schedule.expand(["major"])
+    == Set.of<Text>(["major", "coolant", "minor", "oil", "chassis", "shocks", "check", "grease"])
+  expect schedule.expand(["minor"]) == Set.of<Text>(["minor", "oil", "check", "grease"])
+  expect schedule.expand(["coolant"]) == Set.of<Text>(["coolant"])
+  expect schedule.has_name("minor") and schedule.has_name("oil") and not schedule.has_name("Oil")
+}
+
+test "a task keeps each of its service's limits that it doesn't give itself" {
+  filter = Item { name: "filter", limits: Limits { km: 2500, hours: 80 } }
+  expect with_item(Limits { km: 5000, days: 180 }, filter).tasks[0].limits
+    == Limits { km: 2500, hours: 80, days: 180 }
+}
+
+test "a schedule that would check nothing is refused" {
+  expect Schedule.new([]) fails :no_services
+  expect Schedule.new([Service { name: "minor", limits: yearly, tasks: [] }]) fails :no_tasks(
+    "minor"
+  )
+  expect with_item(Limits {}, Item { name: "oil" }) fails :no_limit("oil")
+}
+
+test "a name means one thing" {
+  expect Schedule.new([service("a", [], "a")]) fails :repeated_name("a")
+  expect Schedule.new([service("a", [], "x"), service("a", [], "y")]) fails :repeated_name("a")
+  expect Schedule.new([service("a", [], "x"), service("b", [], "x")]) fails :repeated_name("x")
+}
+
+test "a service can't include itself, a later one or a task" {
+  expect Schedule.new([service("a", ["a"], "x")]) fails :not_listed_before("a", "a")
+  expect Schedule.new([
+    service("a", ["b"], "x"),
+    service("b", ["a"], "y"),
+  ]) fails :not_listed_before("a", "b")
+  expect Schedule.new([service("a", [], "x"), service("b", ["x"], "y")]) fails :not_listed_before(
+    "b",
+    "x",
+  )
+}
+
+test "a wear factor needs a limit to count against" {
+  dusty = Item { name: "x", factors: Factors { dust: 2 } }
+  shaken = Item { name: "x", factors: Factors { corrugation: 2 } }
+  wet = Item { name: "x", factors: Factors { crossing_km: 50 } }
+  expect with_item(yearly, each(dusty, shaken, wet)) fails :idle_factor("x")
+  expect with_item(Limits { hours: 100 }, wet) fails :idle_factor("x")
+  expect with_item(Limits { hours: 100 }, dusty).tasks[0].factors == dusty.factors
+  expect with_item(Limits { km: 100 }, wet).tasks[0].factors == wet.factors
+}
