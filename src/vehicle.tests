@@ -1,0 +1,49 @@
+import ./helpers { day, drive, job, serviced, small_schedule }
+
+// The whole km of wear on oil, filter, coolant and seats.
+fn Vehicle.worn_km(self) -> List<Int?> {
+  @progress.map(progress => progress.map(known => known.wear.km.to_int(:down)))
+}
+
+fn after_dusty_trip(entry: Entry) -> List<Int?> {
+  serviced([:trip(drive(1, 100, dusty: true)), entry]).worn_km()
+}
+
+test "a trip wears each task by its own factors" {
+  expect after_dusty_trip(:trip(drive(2, 10))) == [110, 310, 110, 110]
+}
+
+test "a major service resets the minor one, but not the other way around" {
+  expect after_dusty_trip(job(2, ["major"])) == [0, 0, 0, 0]
+  expect after_dusty_trip(job(2, ["minor"])) == [0, 0, 100, 100]
+}
+
+test "a job that's left half done resets only what was completed" {
+  expect after_dusty_trip(job(2, ["major"], ["filter"])) == [0, 300, 0, 0]
+  expect after_dusty_trip(job(2, ["major"], ["minor", "seats"])) == [100, 300, 0, 100]
+  expect after_dusty_trip(job(2, ["oil", "coolant"])) == [0, 300, 0, 100]
+  expect after_dusty_trip(job(2, ["oil"], ["oil"])) == [100, 300, 100, 100]
+  expect serviced([job(9, ["minor"], ["filter"])]).progress.map(progress => progress?.done_on)
+    == [day(9), day(0), day(0), day(0)]
+}
+
+test "a task has no record until it's first done" {
+  var vehicle = Vehicle.new(small_schedule())
+  vehicle.record(job(0, ["oil"]))
+  vehicle.record(:trip(drive(1, 100)))
+  expect vehicle.worn_km() == [100, none, none, none]
+}
+
+test "entries on one day count in the order that they're given" {
+  expect serviced([:trip(drive(1, 100)), job(1, ["oil"])]).worn_km()[0] == 0
+  expect serviced([job(1, ["oil"]), :trip(drive(1, 100))]).worn_km()[0] == 100
+}
+
+test "an entry that makes no sense is refused" {
+  var vehicle = serviced([:trip(drive(5, 100))])
+  expect vehicle.record(job(4, ["oil"])) fails :out_of_order(day(4), day(5))
+  expect vehicle.record(job(6, ["oil", "olive oil"])) fails :unknown_name("olive oil")
+  expect vehicle.record(job(6, ["minor"], ["fliter"])) fails :unknown_name("fliter")
+  expect vehicle.record(job(6, ["minor"], ["coolant"])) fails :not_in_job("coolant")
+  expect vehicle.worn_km() == [100, 100, 100, 100] and vehicle.latest == day(5)
+}
