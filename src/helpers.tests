@@ -35,9 +35,9 @@ pub fn drive(on: Int, km: Amount, dusty: Bool = false) -> Trip {
   Trip { date: day(on), km, hours: 1, dusty }
 }
 
-// A vehicle that had a major service on day 0, and then these entries.
+// A vehicle that had a major service on day 0, at 1,000 km, and then these entries.
 pub fn serviced(entries: [Entry]) -> Vehicle {
-  var vehicle = Vehicle.new(small_schedule())
+  var vehicle = Vehicle.new(small_schedule(), 1000)
   vehicle.record(job(0, ["major"]))
   for entry in entries { vehicle.record(entry) }
   vehicle

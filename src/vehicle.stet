@@ -1,19 +1,26 @@
 // A vehicle's state, which is built by replaying its logbook one entry at a time.
 
 import time { Date }
+import ./odometer { Odometer }
 import ./schedule { Schedule }
 import ./task { Progress, TooMuchWear }
-import ./wear { Trip }
+import ./wear { Amount, Trip }
 
-pub type Entry = trip(Trip) | job(Job)
+pub type Entry = trip(Trip) | job(Job) | reading(Reading) | odometer_replaced(Replacement)
 
 // A visit to the workshop. Each name is that of a service or a task.
 pub data Job { date: Date, done: List<Text>, left_undone: List<Text> = [] }
+
+pub data Reading { date: Date, odometer: Amount }
+
+// The last reading of the odometer that came out, and the first of the one that went in.
+pub data Replacement { date: Date, old_reading: Amount, new_reading: Amount }
 
 pub type Problem =
   | out_of_order(date: Date, latest: Date)
   | unknown_name(name: Text)
   | not_in_job(name: Text)
+  | ran_backward(reading: Amount, previous: Amount)
   | too_large
 
 Problem is Shown {
@@ -22,6 +29,8 @@ Problem is Shown {
       :out_of_order(date, latest) => "{date} is before the logbook's entry for {latest}"
       :unknown_name(name) => "the schedule has no service or task called \"{name}\""
       :not_in_job(name) => "\"{name}\" was left undone, but isn't part of the job"
+      :ran_backward(reading, previous) =>
+        "the odometer can't show {reading} after {previous}, unless it's logged as replaced"
       :too_large => "the total distance or wear is too large to count"
     }
   }
@@ -29,22 +38,25 @@ Problem is Shown {
 
 pub type Vehicle {
   pub readonly schedule: Schedule,
+  pub readonly odometer: Odometer,
   pub readonly progress: List<Progress?>,  // for each task, or none if it was never done
   pub readonly latest: Date? = none,       // the date of the last entry
 }
   claim @progress.size == @schedule.tasks.size
 
-pub fn Vehicle.new(take schedule: Schedule) -> Vehicle {
+pub fn Vehicle.new(take schedule: Schedule, reading: Amount) -> Vehicle {
   claim every progress in result.progress { progress is none }
 
   progress = List<Progress?>.filled(schedule.tasks.size, none)
-  Vehicle { schedule, progress }
+  Vehicle { schedule, odometer: Odometer.new(reading), progress }
 }
 
 pub fn Entry.date(self) -> Date {
   match self {
     :trip(trip) => trip.date
     :job(job) => job.date
+    :reading(reading) => reading.date
+    :odometer_replaced(replacement) => replacement.date
   }
 }
 
@@ -69,13 +81,59 @@ pub fn Vehicle.record(edit self, entry: Entry) {
     every i in 0..@progress.size { is_no_fresher(@progress[i], (old @progress)[i]) }
   }
 
+  // No entry erases distance. A trip adds its own, and an odometer adds what it shows beyond the
+  // trips. What a new odometer shows when it's fitted makes no difference.
+  spec before = old @odometer
+  claim @odometer.distance >= before.distance
+  claim if succeeds {
+    @odometer.distance.units
+      == before.distance.units + match entry {
+        :trip(trip) => trip.km.units
+        :job(_) => 0
+        :reading(reading) => beyond_trips(before, reading.odometer)
+        :odometer_replaced(replacement) => beyond_trips(before, replacement.old_reading)
+      }
+  }
+
+  // The next reading is compared with this one, and with just the trips that come between them.
+  claim if succeeds {
+    reading_now = @odometer.reading
+    logged = @odometer.logged_since.units
+    match entry {
+      :trip(trip) =>
+        reading_now == before.reading and logged == before.logged_since.units + trip.km.units
+      :job(_) => @odometer == before
+      :reading(reading) => reading_now == reading.odometer and logged == 0
+      :odometer_replaced(replacement) => reading_now == replacement.new_reading and logged == 0
+    }
+  }
+
+  // Each km that the vehicle gains counts against each task that has a record.
+  claim if entry is not :job(_) {
+    every i in 0..@progress.size {
+      if @progress[i] is some(now) and (old @progress)[i] is some(was) {
+        now.wear.km.units - was.wear.km.units
+          >= 100 * (@odometer.distance.units - before.distance.units)
+      }
+    }
+  }
+
   @check_not_past(entry.date())
   match entry {
-    :trip(trip) => @progress = @progress_after(trip)
+    :trip(trip) => @drive(trip)
     :job(job) => @complete(job)
+    :reading(reading) => @read_odometer(reading.date, reading.odometer)
+    :odometer_replaced(replacement) => {
+      @read_odometer(replacement.date, replacement.old_reading)
+      @odometer = @odometer.restarted_at(replacement.new_reading)
+    }
   }
 
   @latest = entry.date()
+}
+
+spec fn beyond_trips(odometer: Odometer, reading: Amount) -> Int {
+  max(0, reading.units - odometer.reading.units - odometer.logged_since.units)
 }
 
 spec fn is_no_fresher(after: Progress?, before: Progress?) -> Bool {
@@ -91,14 +149,23 @@ pub fn Vehicle.check_not_past(self, date: Date) {
   if @latest is some(latest) and date < latest { fail Problem.out_of_order(date, latest) }
 }
 
-fn Vehicle.progress_after(self, trip: Trip) -> List<Progress?> {
+fn Vehicle.drive(edit self, trip: Trip) {
+  odometer = @odometer.after_trip(trip.km) else fail Problem.too_large
   var after = @progress
   for i, task in @schedule.tasks {
     before = @progress[i] else continue
     after[i] = task.after_trip(before, trip) catch TooMuchWear(_) { fail Problem.too_large }
   }
 
-  after
+  @odometer = odometer
+  @progress = after
+}
+
+// Nothing is known of km that nobody logged, so they count as good road with no engine hours.
+fn Vehicle.read_odometer(edit self, date: Date, reading: Amount) {
+  if reading < @odometer.reading { fail Problem.ran_backward(reading, @odometer.reading) }
+  @drive(Trip { date, km: @odometer.unlogged(reading), hours: 0 })
+  @odometer = @odometer.restarted_at(reading)
 }
 
 fn Vehicle.complete(edit self, job: Job) {

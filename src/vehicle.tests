@@ -28,7 +28,7 @@ test "a job that's left half done resets only what was completed" {
 }
 
 test "a task has no record until it's first done" {
-  var vehicle = Vehicle.new(small_schedule())
+  var vehicle = Vehicle.new(small_schedule(), 1000)
   vehicle.record(job(0, ["oil"]))
   vehicle.record(:trip(drive(1, 100)))
   expect vehicle.worn_km() == [100, none, none, none]
@@ -46,4 +46,35 @@ test "an entry that makes no sense is refused" {
   expect vehicle.record(job(6, ["minor"], ["fliter"])) fails :unknown_name("fliter")
   expect vehicle.record(job(6, ["minor"], ["coolant"])) fails :not_in_job("coolant")
   expect vehicle.worn_km() == [100, 100, 100, 100] and vehicle.latest == day(5)
+}
+
+fn reading(on: Int, odometer: Amount) -> Entry { :reading(Reading { date: day(on), odometer }) }
+
+fn replaced(on: Int, old_reading: Amount, new_reading: Amount) -> Entry {
+  :odometer_replaced(Replacement { date: day(on), old_reading, new_reading })
+}
+
+test "a reading adds only the km that no trip accounts for" {
+  vehicle = serviced([:trip(drive(1, 100, dusty: true)), reading(2, 1130), reading(3, 1130)])
+  expect vehicle.odometer.distance == 1130
+  expect vehicle.worn_km() == [130, 330, 130, 130]
+}
+
+test "distance carries on across a new odometer, whatever it shows" {
+  fitted: Amount = each(0, 1400, 250_000)
+  vehicle = serviced([:trip(drive(1, 300)), replaced(2, 1400, fitted), reading(3, fitted + 50)])
+  expect vehicle.odometer.distance == 1450
+  expect vehicle.worn_km() == [450, 450, 450, 450]
+}
+
+test "trips that were made with a dead odometer still count" {
+  vehicle = serviced([:trip(drive(1, 900)), replaced(2, 1200, 0), reading(3, 50)])
+  expect vehicle.odometer.distance == 1950
+  expect vehicle.worn_km() == [950, 950, 950, 950]
+}
+
+test "an odometer can't run backward" {
+  var vehicle = serviced([reading(1, 1500)])
+  expect vehicle.record(reading(2, 1499)) fails :ran_backward(1499, 1500)
+  expect vehicle.record(replaced(2, 1499, 0)) fails :ran_backward(1499, 1500)
 }

@@ -1,0 +1,34 @@
+// The distance that a vehicle has covered, from its logged trips and its odometers.
+
+import ./wear { Amount, Hundredths }
+
+pub type Distance = Hundredths where it >= 0
+
+pub type Odometer {
+  pub readonly distance: Distance,          // in all, whichever odometers were fitted
+  pub readonly reading: Amount,             // the last that was taken from the present one
+  pub readonly logged_since: Distance = 0,  // the km of the trips since that reading
+}
+
+pub fn Odometer.new(reading: Amount) -> Odometer { Odometer { distance: reading, reading } }
+
+// Returns none if the distance is too large to hold.
+pub fn Odometer.after_trip(self, km: Amount) -> Odometer? {
+  Odometer {
+    distance: try Hundredths.checked_add(@distance, km),
+    reading: @reading,
+    logged_since: try Hundredths.checked_add(@logged_since, km),
+  }
+}
+
+// The km that a reading shows and no trip accounts for. An odometer that shows less than the trips
+// may be slow or dead, so the trips stand.
+pub fn Odometer.unlogged(self, reading: Amount) -> Amount {
+  shown = reading - @reading
+  if shown > @logged_since { shown - @logged_since } else { 0 }
+}
+
+// Counts on from this reading, which may be that of another odometer.
+pub fn Odometer.restarted_at(self, reading: Amount) -> Odometer {
+  Odometer { distance: @distance, reading }
+}
