@@ -88,7 +88,7 @@ pub fn Schedule.new(take services: List<Service>) -> Schedule {
       }
 
       reserve_name(edit names, item.name)
-      tasks.push(task_for(item, service.limits))
+      tasks.push(task_for(item, service))
     }
   }
 
@@ -100,16 +100,22 @@ fn reserve_name(edit names: Set<Text>, name: Str) {
   names.add(name)
 }
 
-fn task_for(item: Item, inherited: Limits) -> Task {
+fn task_for(item: Item, service: Service) -> Task {
   limits = Limits {
-    km: item.limits.km else inherited.km,
-    hours: item.limits.hours else inherited.hours,
-    days: item.limits.days else inherited.days,
+    km: item.limits.km else service.limits.km,
+    hours: item.limits.hours else service.limits.hours,
+    days: item.limits.days else service.limits.days,
   }
 
   if limits == Limits {} { fail Problem.no_limit(item.name) }
   if has_idle_factor(item.factors, limits) { fail Problem.idle_factor(item.name) }
-  Task { name: item.name, limits, factors: item.factors, is_mandatory: item.is_mandatory }
+  Task {
+    name: item.name,
+    service: service.name,
+    limits,
+    factors: item.factors,
+    is_mandatory: item.is_mandatory,
+  }
 }
 
 // Such a factor would let the foreman believe that the terrain is being counted when it isn't.

@@ -10,6 +10,7 @@ pub data Limits { km: Interval? = none, hours: Interval? = none, days: Interval?
 
 pub data Task {
   name: Text,
+  service: Text,  // the smallest that it's part of
   limits: Limits,
   factors: Factors = Factors {},
   is_mandatory: Bool = true,

@@ -1,7 +1,7 @@
 import ./helpers { day }
 
 fn oil() -> Task {
-  Task { name: "oil", limits: Limits { km: 5000, hours: 100, days: 90 } }
+  Task { name: "oil", service: "minor", limits: Limits { km: 5000, hours: 100, days: 90 } }
 }
 
 fn worn(km: Worn, hours: Worn) -> Progress {
@@ -19,7 +19,7 @@ test "each limit alone makes a task due, and then overdue" {
 }
 
 test "a limit that a task doesn't have is never reached" {
-  belt = Task { name: "belt", limits: Limits { km: 100_000 } }
+  belt = Task { name: "belt", service: "major", limits: Limits { km: 100_000 } }
   expect belt.standing(worn(1, 9_000_000), day(1_000_000)) == :ok
   expect belt.margin(worn(1, 2), day(3)) == Margin { km: 99_999, hours: none, days: none }
   expect belt.due_on(worn(1, 2)) is none
@@ -39,7 +39,9 @@ test "the due date is that of the first limit to be reached" {
 }
 
 test "a due date beyond the calendar is no date" {
-  expect Task { name: "hull", limits: Limits { days: 10_000_000 } }.due_on(worn(0, 0)) is none
+  expect Task { name: "hull", service: "major", limits: Limits { days: 10_000_000 } }.due_on(
+    worn(0, 0)
+  ) is none
 }
 
 test "wear that's too large to count is refused" {
