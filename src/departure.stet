@@ -1,0 +1,174 @@
+// What has to be done before a vehicle leaves on a planned route.
+
+import time { Date }
+import ./task { Progress, Task, TooMuchWear, exceeds }
+import ./vehicle { Problem, Vehicle }
+import ./wear { Trip }
+
+// The last leg ends back at the workshop.
+pub data Route { departs: Date, legs: List<Trip> }
+  where not legs.is_empty(), "a route needs at least one leg",
+    is_in_order(departs, legs), "the legs have to be in order of date, from the departure on"
+
+fn is_in_order(departs: Date, legs: [Trip]) -> Bool {
+  every i in 0..legs.size {
+    legs[i].date >= if i == 0 { departs } else { legs[i - 1].date }
+  }
+}
+
+// A leg is given by its index in the route.
+pub type Cause = no_record | overdue_already | overdue_on(leg: Size)
+
+// A task that wouldn't last the route as it stands.
+pub data Work {
+  task: Task,
+  cause: Cause,
+  overdue_anyway_on: Size?,  // the leg on which it's overdue even if it's done on departure day
+}
+
+pub type Verdict = cleared | work_needed | route_too_long
+
+// The work includes tasks that aren't mandatory, which make no difference to the verdict.
+pub data Plan { verdict: Verdict, work: List<Work> }
+
+// Whether the task is overdue by the end of the leg that has this index.
+spec fn is_overdue_by(task: Task, start: Progress, legs: [Trip], leg: Int) -> Bool {
+  0 <= leg < legs.size
+    and exceeds(
+      task.limits,
+      start.wear.km.units + legs[..leg + 1].sum(trip => task.factors.wear_from(trip).km.units),
+      start.wear.hours.units
+        + legs[..leg + 1].sum(trip => task.factors.wear_from(trip).hours.units),
+      time.days_between(start.done_on, legs[leg].date),
+    )
+}
+
+spec fn lasts(task: Task, progress: Progress?, route: Route) -> Bool {
+  progress is some(start)
+    and every leg in 0..route.legs.size { not is_overdue_by(task, start, route.legs, leg) }
+}
+
+spec fn lasts_if_done(task: Task, route: Route) -> Bool {
+  lasts(task, Progress { done_on: route.departs }, route)
+}
+
+spec fn comes_home(task: Task, start: Progress, legs: [Trip]) -> Bool {
+  last = legs.last() else return true
+  not exceeds(
+    task.limits,
+    start.wear.km.units + legs.sum(trip => 100 * trip.km.units),
+    start.wear.hours.units + legs.sum(trip => 100 * trip.hours.units),
+    time.days_between(start.done_on, last.date),
+  )
+}
+
+pub fn plan(vehicle: Vehicle, route: Route) -> Plan {
+  spec tasks = vehicle.schedule.tasks
+
+  // The vehicle is cleared if and only if every mandatory task lasts the whole route.
+  claim if succeeds {
+    (result.verdict is :cleared) == every i, task in tasks {
+      if task.is_mandatory { lasts(task, vehicle.progress[i], route) }
+    }
+  }
+
+  // However terrain is weighed, no cleared vehicle comes home past a limit in plain km, hours or
+  // days.
+  claim if succeeds and result.verdict is :cleared {
+    every i, task in tasks {
+      if task.is_mandatory {
+        vehicle.progress[i] is some(start) and comes_home(task, start, route.legs)
+      }
+    }
+  }
+
+  // Every task that wouldn't last is listed, and no other.
+  claim if succeeds {
+    every i, task in tasks {
+      lasts(task, vehicle.progress[i], route) or any work in result.work { work.task == task }
+    }
+  }
+
+  claim if succeeds {
+    every work in result.work {
+      any i in 0..tasks.size {
+        tasks[i] == work.task and not lasts(tasks[i], vehicle.progress[i], route)
+      }
+    }
+  }
+
+  // Doing the work is enough, unless the plan says that the route is too long.
+  claim if succeeds {
+    (result.verdict is :route_too_long) == any work in result.work {
+      work.task.is_mandatory and not lasts_if_done(work.task, route)
+    }
+  }
+
+  vehicle.check_not_past(route.departs)
+  var work = List<Work>()
+  for i, task in vehicle.schedule.tasks {
+    needed = work_for(task, vehicle.progress[i], route) catch TooMuchWear(_) {
+      fail Problem.too_large
+    }
+
+    if needed is some(item) { work.push(item) }
+  }
+
+  Plan { verdict: verdict_for(work), work }
+}
+
+fn verdict_for(work: [Work]) -> Verdict {
+  if work.any(item => item.task.is_mandatory and item.overdue_anyway_on is not none) {
+    return :route_too_long
+  }
+
+  if work.any(item => item.task.is_mandatory) { :work_needed } else { :cleared }
+}
+
+fn work_for(task: Task, progress: Progress?, route: Route) -> Work? {
+  claim if succeeds { (result is none) == lasts(task, progress, route) }
+  claim if succeeds and result is none {
+    progress is some(start) and comes_home(task, start, route.legs)
+  }
+
+  claim if succeeds and result is some(work) {
+    work.task == task and (work.overdue_anyway_on is none) == lasts_if_done(task, route)
+  }
+
+  cause: Cause = match progress {
+    none => :no_record
+    some(start) => {
+      leg = try first_overdue_leg(task, start, route.legs)
+      if task.standing(start, route.departs) is :overdue {
+        :overdue_already
+      } else {
+        :overdue_on(leg)
+      }
+    }
+  }
+
+  fresh = Progress { done_on: route.departs }
+  Work { task, cause, overdue_anyway_on: first_overdue_leg(task, fresh, route.legs) }
+}
+
+fn first_overdue_leg(task: Task, start: Progress, legs: [Trip]) -> Size? {
+  claim if succeeds and result is some(leg) { is_overdue_by(task, start, legs, leg) }
+  claim if succeeds {
+    every leg in 0..(result else legs.size) { not is_overdue_by(task, start, legs, leg) }
+  }
+
+  var progress = start
+  for at, leg in legs {
+    invariant progress.done_on == start.done_on
+    invariant progress.wear.km.units
+      == start.wear.km.units + legs[..at].sum(trip => task.factors.wear_from(trip).km.units)
+    invariant progress.wear.hours.units
+      == start.wear.hours.units + legs[..at].sum(trip => task.factors.wear_from(trip).hours.units)
+    invariant every earlier in 0..at { not is_overdue_by(task, start, legs, earlier) }
+
+    progress = task.after_trip(progress, leg)
+    if task.standing(progress, leg.date) is :overdue { return at }
+  }
+
+  none
+}
