@@ -1,5 +1,6 @@
 // What has to be done before a vehicle leaves on a planned route.
 
+import json { Json }
 import time { Date }
 import ./task { Progress, Task, TooMuchWear, exceeds }
 import ./vehicle { Problem, Vehicle }
@@ -9,6 +10,8 @@ import ./wear { Trip }
 pub data Route { departs: Date, legs: List<Trip> }
   where not legs.is_empty(), "a route needs at least one leg",
     is_in_order(departs, legs), "the legs have to be in order of date, from the departure on"
+
+pub Route is Json
 
 fn is_in_order(departs: Date, legs: [Trip]) -> Bool {
   every i in 0..legs.size {

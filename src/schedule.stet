@@ -1,5 +1,6 @@
 // The foreman's services, the tasks in each, and which services include which.
 
+import json { Json }
 import ./task { Limits, Task }
 import ./wear { Factors }
 
@@ -18,6 +19,14 @@ pub data Item {
   limits: Limits = Limits {},
   factors: Factors = Factors {},
   is_mandatory: Bool = true,
+}
+
+pub Service is Json { limits as "every" }
+
+pub Item is Json {
+  limits as "every"
+  factors as "wear"
+  is_mandatory as "mandatory"
 }
 
 pub type Problem =

@@ -1,5 +1,6 @@
 // A vehicle's state, which is built by replaying its logbook one entry at a time.
 
+import json { Json }
 import time { Date }
 import ./odometer { Odometer }
 import ./schedule { Schedule }
@@ -7,6 +8,8 @@ import ./task { Progress, TooMuchWear }
 import ./wear { Amount, Trip }
 
 pub type Entry = trip(Trip) | job(Job) | reading(Reading) | odometer_replaced(Replacement)
+
+pub Entry is Json { tag = :member("type") }
 
 // A visit to the workshop. Each name is that of a service or a task.
 pub data Job { date: Date, done: List<Text>, left_undone: List<Text> = [] }

@@ -1,0 +1,64 @@
+import ./helpers { day, small_schedule }
+import ./task { Limits }
+import ./wear { Factors, Trip }
+
+const example_schedule: [u8] = embed "../examples/schedule.json"
+const example_logbook: [u8] = embed "../examples/logbook.json"
+const example_route: [u8] = embed "../examples/route.json"
+
+test "the example files are read" {
+  schedule = read_schedule(example_schedule)
+  expect schedule.tasks[2].limits == Limits { km: 5000, hours: 250, days: 180 }
+  expect schedule.tasks[0].factors == Factors { dust: 1.25, crossing_km: 100 }
+  expect schedule.tasks.filter(task => not task.is_mandatory).map(task => task.name)
+    == ["roof seals"]
+  expect read_logbook(example_logbook).replay(schedule).odometer.distance == 187_860
+  expect read_route(example_route).legs[2]
+    == Trip { date: day(24), place: "Mara River", km: 620, hours: 45.5, dusty: true, crossings: 6 }
+}
+
+fn with_entry(entry: Str) -> Logbook {
+  read_logbook(`{"vehicle": "T 1", "odometer": 0, "entries": [` + entry + "]}")
+}
+
+test "an entry with a slip in it is refused" {
+  entry = each(
+    `{"type": "job", "date": "2027-01-01", "done": ["minor"], "left_undon": ["oil"]}`,
+    `{"type": "job", "date": "2027-01-01", "done": ["minor"], "left_undone": ["oil"], "left_undone": []}`,
+    `{"type": "job", "date": "2027-02-30", "done": ["minor"]}`,
+    `{"type": "trip", "date": "2027-01-01", "km": 1, "hours": 1, "dust": true}`,
+    `{"type": "trip", "date": "2027-01-01", "km": 1}`,
+    `{"type": "trip", "date": "2027-01-01", "km": -1, "hours": 1}`,
+    `{"type": "trip", "date": "2027-01-01", "km": 1.001, "hours": 1}`,
+    `{"type": "trip", "date": "2027-01-01", "km": 1, "hours": 1, "crossings": -1}`,
+    `{"type": "odometer_replaced", "date": "2027-01-01", "new_reading": 0}`,
+  )
+
+  expect with_entry(entry) fails json.Error { .. }
+}
+
+test "a refused entry is named by its place in the logbook" {
+  job = `{"type": "job", "date": "2027-01-01", "done": ["oil"]}`
+  expect with_entry(job + "," + job.replace("oil", "tea")).replay(small_schedule()) fails BadEntry {
+    index: 1,
+    problem: :unknown_name("tea"),
+  }
+}
+
+test "a limit below 1, a factor below 1 or a blank name is refused" {
+  task = each(
+    `{"name": "oil", "every": {"km": 0}}`,
+    `{"name": "oil", "every": {"miles": 3000}}`,
+    `{"name": "oil", "wear": {"dust": 0.99}}`,
+    `{"name": " "}`,
+  )
+
+  source = `{"services": [{"name": "minor", "every": {"km": 1}, "tasks": [` + task + "]}]}"
+  expect read_schedule(source) fails json.Error { .. }
+}
+
+test "a route needs legs, in order from its departure" {
+  dates: List<Text> = each([], ["2027-01-04"], ["2027-01-09", "2027-01-08"])
+  legs = dates.map(date => `{"km": 1, "hours": 1, "date": "` + date + `"}`).join(",")
+  expect read_route(`{"departs": "2027-01-05", "legs": [` + legs + "]}") fails json.Error { .. }
+}
