@@ -45,12 +45,13 @@ test "a refused entry is named by its place in the logbook" {
   }
 }
 
-test "a limit below 1, a factor below 1 or a blank name is refused" {
+test "a limit below 1, a factor below 1 or a name that can't be shown is refused" {
   task = each(
     `{"name": "oil", "every": {"km": 0}}`,
     `{"name": "oil", "every": {"miles": 3000}}`,
     `{"name": "oil", "wear": {"dust": 0.99}}`,
     `{"name": " "}`,
+    `{"name": "oil\nCLEARED"}`,
   )
 
   source = `{"services": [{"name": "minor", "every": {"km": 1}, "tasks": [` + task + "]}]}"

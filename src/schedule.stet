@@ -4,7 +4,9 @@ import json { Json }
 import ./task { Limits, Task }
 import ./wear { Factors }
 
-pub type Name = Text where not it.is_blank(), "can't be blank"
+pub type Name = Text
+  where not it.is_blank(), "can't be blank",
+    not it.chars.any(char => char.is_unsafe_to_print()), "can't have control characters"
 
 // A service as the foreman writes it.
 pub data Service {
