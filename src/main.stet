@@ -5,11 +5,13 @@ import io
 import system
 import time { Date }
 import zone
+import ./departure
 import ./files
 import ./report
 import ./status
 import ./vehicle { Vehicle }
 
+const exit_not_cleared: u8 = 1
 const exit_bad_input: u8 = 2
 const exit_output_lost: u8 = 3
 
@@ -18,6 +20,8 @@ data Options { command: Command }
 
 type Command =
   | status(schedule: cli.File, logbook: cli.File, StatusOptions)  // show when each service is due
+  // list the work needed before a route
+  | plan(schedule: cli.File, logbook: cli.File, route: cli.File)
 
 data StatusOptions {
   on: Date?,  // the day to report on, if it isn't today
@@ -55,6 +59,16 @@ fn answer(command: Command) -> Answer {
       on = options.on else today()
       services = status.of_services(vehicle, on) catch e { fail BadInput { message: "{e}" } }
       Answer { text: report.status_of(name, vehicle.odometer.distance, on, services) }
+    }
+    :plan(schedule, logbook, route_file) => {
+      (name, vehicle) = load_vehicle(schedule, logbook)
+      route = load(route_file, source => files.read_route(source))
+      plan = departure.plan(vehicle, route) catch e {
+        fail BadInput { message: "{route_file.path()}: {e}" }
+      }
+
+      exit_code: u8 = if plan.verdict is :cleared { 0 } else { exit_not_cleared }
+      Answer { text: report.plan_for(name, route, plan), exit_code }
     }
   }
 }

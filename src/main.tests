@@ -3,13 +3,14 @@ import server/scenarios { CommandResult, run_command, start_command, write_file 
 
 const schedule_json: [u8] = embed "../examples/schedule.json"
 const logbook_json: [u8] = embed "../examples/logbook.json"
+const route_json: [u8] = embed "../examples/route.json"
 
 fn with_examples(scene: fn(), time_zone: Str = "UTC") {
   scenarios.run(
     main,
     autostart: false,
     settings: ["TZ={time_zone}"],
-    files: [("schedule", schedule_json), ("logbook", logbook_json)],
+    files: [("schedule", schedule_json), ("logbook", logbook_json), ("route", route_json)],
     scene,
   )
 }
@@ -52,11 +53,56 @@ test "status is for today, by the local clock" with scenarios {
   })
 }
 
+test "plan lists the work, and clears the vehicle once that's logged" with scenarios {
+  heading = "Land Cruiser T 412 DKS, 2027-01-09 to 2027-01-30, 1,650 km\n"
+  required = """
+    NOT CLEARED until the required work is done and logged
+
+    Required before departure:
+      grease driveline   bush check  overdue by Mara River, 2027-01-24
+      torque suspension  bush check  overdue by Mara River, 2027-01-24
+      air filter         minor       overdue by Mara River, 2027-01-24
+      axle oil           major       overdue by Mara River, 2027-01-24
+
+    """
+
+  advised = "\nAdvised:\n  roof seals  major  overdue by Mara River, 2027-01-24\n"
+  job = `{"type": "job", "date": "2027-01-09", "done": ["bush check", "air filter", "axle oil"]}`
+  with_examples(() => {
+    expect run_command("plan schedule logbook route")
+      == CommandResult { exit_code: 1, stdout: heading + required + advised }
+
+    write_file("logbook", logbook_json.replace("510}", "510}, " + job))
+    expect run_command("plan schedule logbook route")
+      == CommandResult { stdout: heading + "CLEARED\n" + advised }
+  })
+}
+
+test "plan says when no work is enough" with scenarios {
+  leg = `{"date": "2027-02-02", "km": 2001, "hours": 50, "dusty": true}`
+  with_examples(() => {
+    write_file("route", `{"departs": "2027-02-01", "legs": [` + leg + "]}")
+    ran = run_command("plan schedule logbook route")
+    expect ran.exit_code == 1
+    expect ran.stdout.lines()[1] == "NOT CLEARED, and no work beforehand is enough for this route"
+    expect ran.stdout.contains("overdue at departure\n")
+    expect ran.stdout.contains("; even if done, overdue by leg 1, 2027-02-02\n")
+
+    write_file("logbook", `{"vehicle": "T 1", "odometer": 0, "entries": []}`)
+    expect run_command("plan schedule logbook route").stdout.count("no record of it being done")
+      == 7
+  })
+}
+
 test "bad input is refused with the file and the reason" with scenarios {
   with_examples(() => {
     expect run_command("status schedule x") == refusal("x: no such file or folder")
     expect run_command("status schedule logbook --on 2027-01-04")
       == refusal("2027-01-04 is before the logbook's entry for 2027-01-05")
+
+    write_file("x", route_json.replace("01-09", "01-04"))
+    expect run_command("plan schedule logbook x")
+      == refusal("x: 2027-01-04 is before the logbook's entry for 2027-01-05")
 
     write_file("x", `{"services": []}`)
     expect run_command("status x logbook") == refusal("x: there are no services")

@@ -2,6 +2,7 @@
 
 import time { Date }
 import unicode
+import ./departure { Plan, Route, Verdict, Work }
 import ./odometer { Distance }
 import ./status { ServiceStatus, TaskStatus }
 import ./task { Standing }
@@ -37,6 +38,43 @@ fn task_row(line: TaskStatus) -> List<Text> {
     line.margin?.hours.map(hours => number(hours)) else "-",
     line.margin?.days.map(days => days.with_commas()) else "-",
   ]
+}
+
+table verdict_line(verdict: Verdict) -> Str {
+  :cleared        => "CLEARED"
+  :work_needed    => "NOT CLEARED until the required work is done and logged"
+  :route_too_long => "NOT CLEARED, and no work beforehand is enough for this route"
+}
+
+pub fn plan_for(name: Str, route: Route, plan: Plan) -> Text {
+  km = route.legs.sum(leg => Hundredths(leg.km))
+  back = route.legs[route.legs.size - 1].date
+  "{name}, {route.departs} to {back}, {number(km)} km\n{verdict_line(plan.verdict)}\n"
+    + section("Required before departure", plan.work.filter(work => work.task.is_mandatory), route)
+    + section("Advised", plan.work.filter(work => not work.task.is_mandatory), route)
+}
+
+fn section(title: Str, work: [Work], route: Route) -> Text {
+  if work.is_empty() { return "" }
+  rows: List<List<Text>> =
+    work.map(item => ["  {item.task.name}", item.task.service, reason(item, route)])
+  "\n{title}:\n" + unicode.format_table(rows, [])
+}
+
+fn reason(work: Work, route: Route) -> Text {
+  cause: Text = match work.cause {
+    :no_record => "no record of it being done"
+    :overdue_already => "overdue at departure"
+    :overdue_on(leg) => "overdue by {leg_name(route, leg)}"
+  }
+
+  leg = work.overdue_anyway_on else return cause
+  "{cause}; even if done, overdue by {leg_name(route, leg)}"
+}
+
+fn leg_name(route: Route, index: Size) -> Text {
+  leg = route.legs[index]
+  if leg.place.is_empty() { "leg {index + 1}, {leg.date}" } else { "{leg.place}, {leg.date}" }
 }
 
 fn date_cell(date: Date?) -> Text { date.map(known => "{known}") else "-" }

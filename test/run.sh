@@ -35,6 +35,10 @@ expect_text out 'DUE       2020-01-20'
 expect_exit 0 "$PROGRAM" status schedule.json logbook.json
 expect_text out OVERDUE
 
+echo '{"departs": "2020-02-01", "legs": [{"date": "2020-02-21", "km": 1, "hours": 1}]}' > route.json
+expect_exit 1 "$PROGRAM" plan schedule.json logbook.json route.json
+expect_text out 'air filter  minor  overdue by leg 1, 2020-02-21'
+
 expect_exit 2 "$PROGRAM" status schedule.json missing
 expect_text err 'no such file or folder'
 
