@@ -1,0 +1,55 @@
+#!/bin/sh
+# Replays a logbook far longer than any vehicle's life against a large schedule, and plans a long
+# route. The totals have to come out exactly.
+set -eu
+
+# 20 services, each inside the next, with 10 tasks each.
+awk 'BEGIN {
+  printf "{\"services\": ["
+  for (s = 1; s <= 20; s++) {
+    printf "%s{\"name\": \"s%d\", \"every\": {\"km\": 10000}, ", (s > 1 ? "," : ""), s
+    if (s > 1) printf "\"includes\": [\"s%d\"], ", s - 1
+    printf "\"tasks\": ["
+    for (t = 1; t <= 10; t++)
+      printf "%s{\"name\": \"t%d.%d\", \"wear\": {\"dust\": 2}}", (t > 1 ? "," : ""), s, t
+    printf "]}"
+  }
+  print "]}"
+}' > schedule.json
+
+# 10,000 rounds of a full service, 20 trips of 100 km, and a new odometer.
+awk 'BEGIN {
+  date = "\"date\": \"2027-01-01\""
+  printf "{\"vehicle\": \"T 1\", \"odometer\": 0, \"entries\": ["
+  for (round = 1; round <= 10000; round++) {
+    printf "%s{\"type\": \"job\", %s, \"done\": [\"s20\"]},\n", (round > 1 ? "," : ""), date
+    for (trip = 1; trip <= 20; trip++)
+      printf "{\"type\": \"trip\", %s, \"km\": 100, \"hours\": 2, \"dusty\": true},\n", date
+    printf "{\"type\": \"odometer_replaced\", %s, \"old_reading\": 2000, \"new_reading\": 0}\n", date
+  }
+  print "]}"
+}' > logbook.json
+
+# Writes a route with this many legs of 1 km.
+route() {
+  awk -v legs="$1" 'BEGIN {
+    printf "{\"departs\": \"2027-01-01\", \"legs\": ["
+    for (leg = 1; leg <= legs; leg++)
+      printf "%s{\"date\": \"2027-01-02\", \"km\": 1, \"hours\": 0}\n", (leg > 1 ? "," : "")
+    print "]}"
+  }' > route.json
+}
+
+"$PROGRAM" status schedule.json logbook.json --on 2027-01-01 > out
+grep -q 'with 20,000,000 km in all' out
+test "$(grep -c ' 6,000 ' out)" = 200
+
+route 6000
+"$PROGRAM" plan schedule.json logbook.json route.json > out
+grep -qx CLEARED out
+
+route 6001
+code=0
+"$PROGRAM" plan schedule.json logbook.json route.json > out || code=$?
+test "$code" = 1
+test "$(grep -c 'overdue by leg 6001,' out)" = 200
