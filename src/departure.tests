@@ -46,6 +46,11 @@ test "no work clears a route that's longer than a task's whole interval" {
     == (:route_too_long, [("filter", :overdue_on(0), 1)])
 }
 
+test "work counts from the day of departure" {
+  expect plan(serviced([]), route(10, [drive(190, 1)])).verdict == :work_needed
+  expect plan(serviced([]), route(10, [drive(191, 1)])).verdict == :route_too_long
+}
+
 test "a job that's dated after the departure can't clear it" {
   expect plan(serviced([job(200, ["major"])]), route(190, [drive(210, 1)])) fails :out_of_order(
     day(190),
