@@ -89,21 +89,26 @@ pub fn Schedule.new(take services: List<Service>) -> Schedule {
       if not service_names.has(included) { fail Problem.not_listed_before(service.name, included) }
     }
 
-    reserve_name(edit names, service.name)
+    reserve_names(edit names, service)
     service_names.add(service.name)
-    spec taken = names
-    for done, item in service.tasks {
-      invariant every name in taken { names.has(name) }
-      invariant every i in 0..done {
-        names.has(service.tasks[i].name) and service.tasks[i].name != service.name
-      }
-
-      reserve_name(edit names, item.name)
-      tasks.push(task_for(item, service))
-    }
+    for item in service.tasks { tasks.push(task_for(item, service)) }
   }
 
   Schedule { services, tasks }
+}
+
+fn reserve_names(edit names: Set<Text>, service: Service) {
+  claim every name in old names { names.has(name) }
+  claim if succeeds {
+    names.has(service.name) and not (old names).has(service.name)
+  }
+
+  claim if succeeds {
+    every item in service.tasks { names.has(item.name) and item.name != service.name }
+  }
+
+  reserve_name(edit names, service.name)
+  for item in service.tasks { reserve_name(edit names, item.name) }
 }
 
 fn reserve_name(edit names: Set<Text>, name: Str) {
