@@ -66,6 +66,16 @@ pub fn Entry.date(self) -> Date {
 pub fn Vehicle.record(edit self, entry: Entry) {
   // An entry that's refused changes nothing.
   claim if fails { identical(self, old self) }
+  claim identical(@schedule, old @schedule)
+
+  // A trip adds its hours and its terrain to each task, by that task's own factors.
+  claim if succeeds and entry is :trip(trip) {
+    every i, task in @schedule.tasks {
+      if @progress[i] is some(now) and (old @progress)[i] is some(was) {
+        now.wear == was.wear.plus(task.factors.wear_from(trip))
+      }
+    }
+  }
 
   // A job resets the tasks that it completed, and leaves the others just as they were.
   claim if succeeds and entry is :job(job) {
