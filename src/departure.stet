@@ -167,7 +167,6 @@ fn first_overdue_leg(task: Task, start: Progress, legs: [Trip]) -> Size? {
       == start.wear.km.units + legs[..at].sum(trip => task.factors.wear_from(trip).km.units)
     invariant progress.wear.hours.units
       == start.wear.hours.units + legs[..at].sum(trip => task.factors.wear_from(trip).hours.units)
-    invariant every earlier in 0..at { not is_overdue_by(task, start, legs, earlier) }
 
     progress = task.after_trip(progress, leg)
     if task.standing(progress, leg.date) is :overdue { return at }

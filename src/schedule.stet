@@ -78,6 +78,7 @@ pub fn Schedule.new(take services: List<Service>) -> Schedule {
       if holds(services[i], name) { names.has(name) }
     }
 
+    // This is the claim on Schedule, for the services that have been checked so far.
     invariant every j in 0..at {
       every i in 0..=j { not holds(services[i], services[j].name) }
     }
