@@ -27,3 +27,23 @@ SPEC.md is a short brief, so each of these is a guess that the foreman should co
    the route is too long.
 6. Rough terrain never counts for less than good road.
 7. An entry that makes no sense is refused, and changes nothing.
+
+## Other rules
+- Entries on the same day count in the order that they're written. One that's dated before the entry
+  above it is refused, and so is a report or a departure that's dated before the last entry.
+- Between two readings, the distance is the greater of what the odometer shows and what the trips
+  add up to. So trips on a dead odometer still count.
+- Km that the odometer shows and no trip explains count as good road with no engine hours, on the
+  day of the reading. To keep them off a task that's about to be done, log a reading before the job.
+- A reading below the last one is refused. Log an odometer that rolls over as replaced.
+- If a task is both done and left undone in one job, it's left undone. Leaving undone something
+  that isn't in the job is refused, and so is a name that isn't in the schedule.
+- A plan takes the work to be done on the day of departure. Work that's done earlier has used some
+  of its days, so the vehicle is only cleared by planning again once the job is logged.
+- Names match exactly, and no two services or tasks share one. They can't be blank or have control
+  characters.
+- A schedule is refused if it has no services, a service with no tasks of its own, a task with no
+  limit, or a wear factor with no limit in km or hours to count against (km, for crossings).
+- Limits are whole numbers from 1 to 10,000,000. Distances, hours and readings are 0 to 10,000,000
+  and factors 1 to 1,000, with up to two decimal places. A trip has up to 10,000 crossings.
+- The km and hours that a report shows as left are on good road, and are negative past the limit.
