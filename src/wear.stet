@@ -33,11 +33,21 @@ pub data Factors {
 pub data Wear { km: Worn = 0, hours: Worn = 0 } where km >= 0 and hours >= 0
 
 pub fn Factors.wear_from(self, trip: Trip) -> Wear {
+  claim never panics
+
   // Rough terrain never counts for less than good road, which counts for just what was driven.
   claim result.km.units >= 100 * trip.km.units and result.hours.units >= 100 * trip.hours.units
   claim if not trip.dusty and not trip.corrugated and trip.crossings == 0 {
     result.km.units == 100 * trip.km.units and result.hours.units == 100 * trip.hours.units
   }
+
+  // Dust and corrugation each add their own extra, and each crossing adds its distance.
+  claim result.km.units == weighted(self, trip, trip.km) + 100 * trip.crossings * @crossing_km.units
+  claim result.hours.units == weighted(self, trip, trip.hours)
+
+  // Whatever else the trip meets, no terrain counts for less than the foreman's factor for it.
+  claim if trip.dusty { is_at_least(result, @dust, trip) }
+  claim if trip.corrugated { is_at_least(result, @corrugation, trip) }
 
   var percent = 100
   if trip.dusty { percent += @dust.units - 100 }
@@ -49,7 +59,30 @@ pub fn Factors.wear_from(self, trip: Trip) -> Wear {
   }
 }
 
+// The trip's km or hours as the part feels them, in ten-thousandths.
+spec fn weighted(factors: Factors, trip: Trip, driven: Amount) -> Int {
+  plain = 100 * driven.units
+  dust_extra = if trip.dusty { driven.units * factors.dust.units - plain } else { 0 }
+  corrugation_extra = if trip.corrugated {
+    driven.units * factors.corrugation.units - plain
+  } else {
+    0
+  }
+
+  plain + dust_extra + corrugation_extra
+}
+
+spec fn is_at_least(wear: Wear, factor: Factor, trip: Trip) -> Bool {
+  wear.km.units >= factor.units * trip.km.units
+    and wear.hours.units >= factor.units * trip.hours.units
+}
+
 // Returns none if the total is too large to hold.
 pub fn Wear.plus(self, more: Wear) -> Wear? {
+  spec km = @km.units + more.km.units
+  spec hours = @hours.units + more.hours.units
+  claim (result is none) == (km > Int.max_value() or hours > Int.max_value())
+  claim if result is some(total) { total.km.units == km and total.hours.units == hours }
+
   Wear { km: try @km.checked_add(more.km), hours: try @hours.checked_add(more.hours) }
 }

@@ -25,6 +25,20 @@ test "nothing is rounded" {
   expect Factors { dust: 1.01 }.wear_from(short) == Wear { km: 0.0101, hours: 0.2525 }
 }
 
+test "the largest trip on the worst terrain is counted exactly" {
+  worst = Factors { dust: 1000, corrugation: 1000, crossing_km: 10_000_000 }
+  trip = Trip {
+    date: day(1),
+    km: 10_000_000,
+    hours: 10_000_000,
+    dusty: true,
+    corrugated: true,
+    crossings: 10_000,
+  }
+
+  expect worst.wear_from(trip) == Wear { km: 119_990_000_000, hours: 19_990_000_000 }
+}
+
 test "a total that's too large isn't wrapped" {
   expect Wear { km: 1, hours: 2 }.plus(Wear { km: 3, hours: 4 }) == Wear { km: 4, hours: 6 }
   expect Wear { km: Worn.units(Int.max_value()) }.plus(Wear { km: 1 }) is none
