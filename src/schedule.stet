@@ -62,17 +62,47 @@ pub type Schedule {
     every i in 0..=j { not holds(@services[i], @services[j].name) }
   }
 
+  // The tasks are just those that the foreman wrote, in order.
+  claim @tasks == tasks_in(@services)
+
+pub spec fn tasks_in(services: [Service]) -> List<Task> {
+  services.flat_map(service => own_tasks(service))
+}
+
+pub spec fn own_tasks(service: Service) -> List<Task> {
+  service.tasks.map(item => as_written(item, service))
+}
+
+// A task has each limit that it gives itself, and its service's for the rest.
+pub spec fn as_written(item: Item, service: Service) -> Task {
+  own = item.limits
+  Task {
+    name: item.name,
+    service: service.name,
+    limits: Limits {
+      km: if own.km is none { service.limits.km } else { own.km },
+      hours: if own.hours is none { service.limits.hours } else { own.hours },
+      days: if own.days is none { service.limits.days } else { own.days },
+    },
+    factors: item.factors,
+    is_mandatory: item.is_mandatory,
+  }
+}
+
 spec fn holds(service: Service, name: Str) -> Bool {
   (any included in service.includes { included == name })
     or any item in service.tasks { item.name == name }
 }
 
 pub fn Schedule.new(take services: List<Service>) -> Schedule {
+  claim if succeeds { result.services == services }
+
   // With nothing to check, every vehicle would be cleared.
   if services.is_empty() { fail Problem.no_services }
 
   var names = Set<Text>(), service_names = Set<Text>(), tasks = List<Task>()
   for at, service in services {
+    invariant tasks == tasks_in(services[..at])
     invariant every name in service_names { names.has(name) }
     invariant every i in 0..at, name: Text {
       if holds(services[i], name) { names.has(name) }
@@ -92,7 +122,7 @@ pub fn Schedule.new(take services: List<Service>) -> Schedule {
 
     reserve_names(edit names, service)
     service_names.add(service.name)
-    for item in service.tasks { tasks.push(task_for(item, service)) }
+    tasks.append(service.tasks.map(item => task_for(item, service)))
   }
 
   Schedule { services, tasks }
@@ -118,6 +148,8 @@ fn reserve_name(edit names: Set<Text>, name: Str) {
 }
 
 fn task_for(item: Item, service: Service) -> Task {
+  claim if succeeds { result == as_written(item, service) }
+
   limits = Limits {
     km: item.limits.km else service.limits.km,
     hours: item.limits.hours else service.limits.hours,

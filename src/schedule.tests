@@ -29,6 +29,11 @@ test "a task keeps each of its service's limits that it doesn't give itself" {
     == Limits { km: 2500, hours: 80, days: 180 }
 }
 
+test "a task's own limits stand, even if they're longer than its service's" {
+  belt = Item { name: "belt", limits: Limits { km: 9000, hours: 300, days: 400 } }
+  expect with_item(Limits { km: 5000, hours: 100, days: 180 }, belt).tasks[0].limits == belt.limits
+}
+
 test "a schedule that would check nothing is refused" {
   expect Schedule.new([]) fails :no_services
   expect Schedule.new([Service { name: "minor", limits: yearly, tasks: [] }]) fails :no_tasks(
