@@ -65,6 +65,40 @@ pub type Schedule {
   // The tasks are just those that the foreman wrote, in order.
   claim @tasks == tasks_in(@services)
 
+  // A name in a job means one thing, and every service can fall due.
+  claim has_distinct_names(@services)
+  claim every service in @services { can_fall_due(service) }
+
+spec fn has_distinct_names(services: [Service]) -> Bool {
+  every name: Text { times_named(services, name) <= 1 }
+}
+
+// How many services and tasks have this name.
+spec fn times_named(services: [Service], name: Text) -> Int {
+  services.sum(service => times_in(service, name))
+}
+
+spec fn times_in(service: Service, name: Text) -> Int {
+  service.tasks.count(item => item.name == name) + if service.name == name { 1 } else { 0 }
+}
+
+spec fn can_fall_due(service: Service) -> Bool {
+  service.tasks.size > 0 and every item in service.tasks { is_counted(as_written(item, service)) }
+}
+
+// The task has a limit, and each of its factors has one to count against.
+spec fn is_counted(task: Task) -> Bool {
+  if task.limits.km is not none { return true }
+  if task.limits.hours is not none { return task.factors.crossing_km == 0 }
+  task.limits.days is not none and task.factors == Factors {}
+}
+
+spec fn includes_only(service: Service, earlier: [Service]) -> Bool {
+  every included in service.includes {
+    any other in earlier { other.name == included }
+  }
+}
+
 pub spec fn tasks_in(services: [Service]) -> List<Task> {
   services.flat_map(service => own_tasks(service))
 }
@@ -97,12 +131,30 @@ spec fn holds(service: Service, name: Str) -> Bool {
 pub fn Schedule.new(take services: List<Service>) -> Schedule {
   claim if succeeds { result.services == services }
 
+  // Every schedule that makes sense is accepted, and no other.
+  claim succeeds
+    == (services.size > 0 and has_distinct_names(services) and every at, service in services {
+      can_fall_due(service) and includes_only(service, services[..at])
+    })
+
   // With nothing to check, every vehicle would be cleared.
   if services.is_empty() { fail Problem.no_services }
 
   var names = Set<Text>(), service_names = Set<Text>(), tasks = List<Task>()
   for at, service in services {
     invariant tasks == tasks_in(services[..at])
+    invariant every name: Text {
+      times_named(services[..at], name) == times_reserved(names, name)
+    }
+
+    invariant every name: Text {
+      service_names.has(name) == any other in services[..at] { other.name == name }
+    }
+
+    invariant every i in 0..at {
+      can_fall_due(services[i]) and includes_only(services[i], services[..i])
+    }
+
     invariant every name in service_names { names.has(name) }
     invariant every i in 0..at, name: Text {
       if holds(services[i], name) { names.has(name) }
@@ -111,6 +163,10 @@ pub fn Schedule.new(take services: List<Service>) -> Schedule {
     // This is the claim on Schedule, for the services that have been checked so far.
     invariant every j in 0..at {
       every i in 0..=j { not holds(services[i], services[j].name) }
+    }
+
+    prove every name: Text {
+      times_named(services, name) >= times_named(services[..at], name) + times_in(service, name)
     }
 
     if service.tasks.is_empty() { fail Problem.no_tasks(service.name) }
@@ -138,8 +194,31 @@ fn reserve_names(edit names: Set<Text>, service: Service) {
     every item in service.tasks { names.has(item.name) and item.name != service.name }
   }
 
+  claim succeeds == every name: Text {
+    times_reserved(old names, name) + times_in(service, name) <= 1
+  }
+
+  claim if succeeds {
+    every name: Text {
+      times_reserved(names, name) == times_reserved(old names, name) + times_in(service, name)
+    }
+  }
+
   reserve_name(edit names, service.name)
-  for item in service.tasks { reserve_name(edit names, item.name) }
+  for at, item in service.tasks {
+    invariant every name: Text {
+      times_reserved(names, name)
+        == times_reserved(old names, name)
+          + service.tasks[..at].count(other => other.name == name)
+          + if service.name == name { 1 } else { 0 }
+    }
+
+    reserve_name(edit names, item.name)
+  }
+}
+
+spec fn times_reserved(names: Set<Text>, name: Text) -> Int {
+  if names.has(name) { 1 } else { 0 }
 }
 
 fn reserve_name(edit names: Set<Text>, name: Str) {
@@ -148,6 +227,7 @@ fn reserve_name(edit names: Set<Text>, name: Str) {
 }
 
 fn task_for(item: Item, service: Service) -> Task {
+  claim succeeds == is_counted(as_written(item, service))
   claim if succeeds { result == as_written(item, service) }
 
   limits = Limits {

@@ -69,3 +69,13 @@ test "a wear factor needs a limit to count against" {
   expect with_item(Limits { hours: 100 }, dusty).tasks[0].factors == dusty.factors
   expect with_item(Limits { km: 100 }, wet).tasks[0].factors == wet.factors
 }
+
+test "a refusal says which name is at fault, and why" {
+  expect "{Problem.no_tasks("a")}" == `"a" has no tasks of its own, so it would never fall due`
+  expect "{Problem.repeated_name("a")}" == `"a" is the name of more than one service or task`
+  expect "{Problem.not_listed_before("a", "b")}"
+    == `"a" includes "b", which isn't a service that's listed before it`
+  expect "{Problem.no_limit("a")}" == `"a" has no limit, so it would never fall due`
+  expect "{Problem.idle_factor("a")}"
+    == `"a" has a wear factor, but no limit that it could count against`
+}
