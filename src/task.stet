@@ -44,12 +44,37 @@ pub spec fn exceeds(limits: Limits, km: Int, hours: Int, days: Int) -> Bool {
     or (limits.days is some(day_limit) and days > day_limit)
 }
 
+// No limit in days is reached on day 0, which leaves those in km and hours.
+pub spec fn wears_out(limits: Limits, wear: Wear) -> Bool {
+  reaches(limits, wear.km.units, wear.hours.units, 0)
+}
+
+pub spec fn is_by(date: Date?, day: Date) -> Bool { date is some(known) and known <= day }
+
+// Whether this progress could come from a logbook whose last entry has this date.
+pub spec fn Task.is_as_of(self, progress: Progress, latest: Date) -> Bool {
+  progress.done_on <= latest and match progress.worn_out_on {
+    some(date) => wears_out(@limits, progress.wear) and progress.done_on <= date <= latest
+    none => not wears_out(@limits, progress.wear)
+  }
+}
+
 pub fn Task.margin(self, progress: Progress, on: Date) -> Margin {
+  // What's left and what's been used add up to each limit that the task has.
+  claim is_rest_of(@limits.km, 10_000, result.km?.units, progress.wear.km.units)
+  claim is_rest_of(@limits.hours, 10_000, result.hours?.units, progress.wear.hours.units)
+  claim is_rest_of(@limits.days, 1, result.days, time.days_between(progress.done_on, on))
+
   Margin {
     km: @limits.km.map(limit => Worn(limit) - progress.wear.km),
     hours: @limits.hours.map(limit => Worn(limit) - progress.wear.hours),
     days: @limits.days.map(limit => limit - time.days_between(progress.done_on, on)),
   }
+}
+
+spec fn is_rest_of(limit: Interval?, scale: Int, left: Int?, used: Int) -> Bool {
+  whole = limit else return left is none
+  left is some(rest) and used + rest == whole * scale
 }
 
 pub fn Task.standing(self, progress: Progress, on: Date) -> Standing {
@@ -75,11 +100,20 @@ fn is_negative(left: Int?) -> Bool { left is some(number) and number < 0 }
 // The day on which the task fell due, or else the day on which the calendar will make it so. It's
 // none if that depends only on driving still to come, or is after the year 9999.
 pub fn Task.due_on(self, progress: Progress) -> Date? {
+  // A day is on or after the due date just if the task has worn out by then, or run out of days.
+  claim every day: Date {
+    is_by(result, day)
+      == (is_by(progress.worn_out_on, day)
+        or reaches(@limits, 0, 0, time.days_between(progress.done_on, day)))
+  }
+
   days = @limits.days else return progress.worn_out_on
   earliest(progress.worn_out_on, progress.done_on.plus_days(days))
 }
 
 pub fn earliest(a: Date?, b: Date?) -> Date? {
+  claim every day: Date { is_by(result, day) == (is_by(a, day) or is_by(b, day)) }
+
   first = a else return b
   second = b else return a
   if second < first { second } else { first }
@@ -95,6 +129,15 @@ pub fn Task.after_trip(self, progress: Progress, trip: Trip) -> Progress {
       and result.wear.hours.units == progress.wear.hours.units + added.hours.units
   }
 
+  // A task wears out on the date of the first trip that takes it to a limit.
+  claim if succeeds {
+    if progress.worn_out_on is none and wears_out(@limits, result.wear) {
+      result.worn_out_on == trip.date
+    } else {
+      result.worn_out_on == progress.worn_out_on
+    }
+  }
+
   wear = progress.wear.plus(@factors.wear_from(trip)) else fail TooMuchWear {}
   var after = Progress { ..progress, wear }
   if after.worn_out_on is none and @is_worn_out(wear) { after.worn_out_on = trip.date }
@@ -102,6 +145,15 @@ pub fn Task.after_trip(self, progress: Progress, trip: Trip) -> Progress {
 }
 
 fn Task.is_worn_out(self, wear: Wear) -> Bool {
+  claim result == wears_out(@limits, wear)
+
   (@limits.km is some(km) and wear.km >= Worn(km))
     or (@limits.hours is some(hours) and wear.hours >= Worn(hours))
+}
+
+// The due date and the standing are worked out apart, and agree on every day from the last entry.
+pub proof fn is_due_from_its_date(task: Task, progress: Progress, latest: Date, day: Date) {
+  require task.is_as_of(progress, latest), latest <= day
+
+  claim (task.standing(progress, day) is :due | :overdue) == is_by(task.due_on(progress), day)
 }

@@ -38,6 +38,11 @@ test "the due date is that of the first limit to be reached" {
   expect oil().due_on(late) == day(90)
 }
 
+test "a task that has worn out is due, even if its days go beyond the calendar" {
+  hull = Task { name: "hull", service: "major", limits: Limits { km: 1, days: 10_000_000 } }
+  expect hull.due_on(hull.after_trip(worn(0, 0), Trip { date: day(2), km: 1, hours: 0 })) == day(2)
+}
+
 test "a due date beyond the calendar is no date" {
   expect Task { name: "hull", service: "major", limits: Limits { days: 10_000_000 } }.due_on(
     worn(0, 0)

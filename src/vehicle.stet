@@ -47,6 +47,11 @@ pub type Vehicle {
 }
   claim @progress.size == @schedule.tasks.size
 
+  // A task has a date for wearing out just if it's at a limit, and no date is after the last entry.
+  claim every i, task in @schedule.tasks {
+    if @progress[i] is some(progress) { @latest is some(date) and task.is_as_of(progress, date) }
+  }
+
 pub fn Vehicle.new(take schedule: Schedule, reading: Amount) -> Vehicle {
   claim every progress in result.progress { progress is none }
 
@@ -67,6 +72,7 @@ pub fn Vehicle.record(edit self, entry: Entry) {
   // An entry that's refused changes nothing.
   claim if fails { identical(self, old self) }
   claim identical(@schedule, old @schedule)
+  claim if succeeds { @latest == entry.date() }
 
   // A trip adds its hours and its terrain to each task, by that task's own factors.
   claim if succeeds and entry is :trip(trip) {
@@ -141,8 +147,6 @@ pub fn Vehicle.record(edit self, entry: Entry) {
       @odometer = @odometer.restarted_at(replacement.new_reading)
     }
   }
-
-  @latest = entry.date()
 }
 
 spec fn beyond_trips(odometer: Odometer, reading: Amount) -> Int {
@@ -157,12 +161,16 @@ spec fn is_no_fresher(after: Progress?, before: Progress?) -> Bool {
     and now.wear.hours >= was.wear.hours
 }
 
+pub spec fn Vehicle.is_past(self, date: Date) -> Bool { @latest is some(latest) and date < latest }
+
 // The state already holds every entry, so it can't answer for a day before the last of them.
 pub fn Vehicle.check_not_past(self, date: Date) {
   if @latest is some(latest) and date < latest { fail Problem.out_of_order(date, latest) }
 }
 
 fn Vehicle.drive(edit self, trip: Trip) {
+  proved require not @is_past(trip.date)
+
   odometer = @odometer.after_trip(trip.km) else fail Problem.too_large
   var after = @progress
   for i, task in @schedule.tasks {
@@ -172,16 +180,21 @@ fn Vehicle.drive(edit self, trip: Trip) {
 
   @odometer = odometer
   @progress = after
+  @latest = trip.date
 }
 
 // Nothing is known of km that nobody logged, so they count as good road with no engine hours.
 fn Vehicle.read_odometer(edit self, date: Date, reading: Amount) {
+  proved require not @is_past(date)
+
   if reading < @odometer.reading { fail Problem.ran_backward(reading, @odometer.reading) }
   @drive(Trip { date, km: @odometer.unlogged(reading), hours: 0 })
   @odometer = @odometer.restarted_at(reading)
 }
 
 fn Vehicle.complete(edit self, job: Job) {
+  proved require not @is_past(job.date)
+
   for name in job.done + job.left_undone {
     if not @schedule.has_name(name) { fail Problem.unknown_name(name) }
   }
@@ -192,6 +205,7 @@ fn Vehicle.complete(edit self, job: Job) {
     if not begun.has(name) { fail Problem.not_in_job(name) }
   }
 
+  @latest = job.date
   undone = @schedule.expand(job.left_undone)
   for i, task in @schedule.tasks {
     if begun.has(task.name) and not undone.has(task.name) {
