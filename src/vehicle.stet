@@ -4,7 +4,7 @@ import json { Json }
 import time { Date }
 import ./odometer { Odometer }
 import ./schedule { Schedule }
-import ./task { Progress, TooMuchWear }
+import ./task { Progress, TooMuchWear, wears_out }
 import ./wear { Amount, Trip }
 
 pub type Entry = trip(Trip) | job(Job) | reading(Reading) | odometer_replaced(Replacement)
@@ -54,6 +54,10 @@ pub type Vehicle {
 
 pub fn Vehicle.new(take schedule: Schedule, reading: Amount) -> Vehicle {
   claim every progress in result.progress { progress is none }
+  claim identical(result.schedule, schedule) and result.latest is none
+  claim result.odometer.distance == reading
+    and result.odometer.reading == reading
+    and result.odometer.logged_since == 0
 
   progress = List<Progress?>.filled(schedule.tasks.size, none)
   Vehicle { schedule, odometer: Odometer.new(reading), progress }
@@ -105,13 +109,7 @@ pub fn Vehicle.record(edit self, entry: Entry) {
   spec before = old @odometer
   claim @odometer.distance >= before.distance
   claim if succeeds {
-    @odometer.distance.units
-      == before.distance.units + match entry {
-        :trip(trip) => trip.km.units
-        :job(_) => 0
-        :reading(reading) => beyond_trips(before, reading.odometer)
-        :odometer_replaced(replacement) => beyond_trips(before, replacement.old_reading)
-      }
+    @odometer.distance.units == before.distance.units + km_added(before, entry)
   }
 
   // The next reading is compared with this one, and with just the trips that come between them.
@@ -137,6 +135,29 @@ pub fn Vehicle.record(edit self, entry: Entry) {
     }
   }
 
+  // The km that only an odometer shows count once, as good road with no engine hours.
+  claim if succeeds and entry is :reading(_) | :odometer_replaced(_) {
+    every i in 0..@progress.size {
+      if @progress[i] is some(now) and (old @progress)[i] is some(was) {
+        now.wear.km.units == was.wear.km.units + 100 * km_added(before, entry)
+          and now.wear.hours == was.wear.hours
+      }
+    }
+  }
+
+  // A task wears out on the date of the first entry that takes it to a limit.
+  claim if succeeds and entry is not :job(_) {
+    every i, task in @schedule.tasks {
+      if @progress[i] is some(now) and (old @progress)[i] is some(was) {
+        if wears_out(task.limits, now.wear) and not wears_out(task.limits, was.wear) {
+          now.worn_out_on == entry.date()
+        } else {
+          now.worn_out_on == was.worn_out_on
+        }
+      }
+    }
+  }
+
   @check_not_past(entry.date())
   match entry {
     :trip(trip) => @drive(trip)
@@ -146,6 +167,16 @@ pub fn Vehicle.record(edit self, entry: Entry) {
       @read_odometer(replacement.date, replacement.old_reading)
       @odometer = @odometer.restarted_at(replacement.new_reading)
     }
+  }
+}
+
+// What the entry adds to the vehicle's distance, in hundredths.
+spec fn km_added(odometer: Odometer, entry: Entry) -> Int {
+  match entry {
+    :trip(trip) => trip.km.units
+    :job(_) => 0
+    :reading(reading) => beyond_trips(odometer, reading.odometer)
+    :odometer_replaced(replacement) => beyond_trips(odometer, replacement.old_reading)
   }
 }
 

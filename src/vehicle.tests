@@ -78,3 +78,9 @@ test "an odometer can't run backward" {
   expect vehicle.record(reading(2, 1499)) fails :ran_backward(1499, 1500)
   expect vehicle.record(replaced(2, 1499, 0)) fails :ran_backward(1499, 1500)
 }
+
+test "km that only the odometer shows wear a task out on the day of the reading" {
+  entry = each(reading(7, 6000), replaced(7, 6000, 0))
+  oil = serviced([:trip(drive(1, 100)), entry, :trip(drive(9, 1))]).progress[0]
+  expect oil?.worn_out_on == day(7) and oil?.wear.hours == 2
+}
