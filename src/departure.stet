@@ -4,7 +4,7 @@ import json { Json }
 import time { Date }
 import ./task { Progress, Task, TooMuchWear, exceeds }
 import ./vehicle { Problem, Vehicle }
-import ./wear { Trip }
+import ./wear { Trip, Wear }
 
 // The last leg ends back at the workshop.
 pub data Route { departs: Date, legs: List<Trip> }
@@ -65,8 +65,23 @@ spec fn comes_home(task: Task, start: Progress, legs: [Trip]) -> Bool {
   )
 }
 
+// Whether the task's wear can still be counted at the end of these legs.
+spec fn has_room_for(task: Task, progress: Progress?, legs: [Trip]) -> Bool {
+  (progress?.wear else Wear {}).has_room_for(
+    legs.sum(trip => task.factors.wear_from(trip).km.units),
+    legs.sum(trip => task.factors.wear_from(trip).hours.units),
+  )
+}
+
 pub fn plan(vehicle: Vehicle, route: Route) -> Plan {
   spec tasks = vehicle.schedule.tasks
+
+  // Every route gets a plan, unless it leaves before the last entry or its wear can't be counted.
+  claim if vehicle.is_past(route.departs) { fails }
+  claim if fails {
+    vehicle.is_past(route.departs)
+      or any i in 0..tasks.size { not has_room_for(tasks[i], vehicle.progress[i], route.legs) }
+  }
 
   // The vehicle is cleared if and only if every mandatory task lasts the whole route.
   claim if succeeds {
@@ -129,6 +144,7 @@ fn verdict_for(work: [Work]) -> Verdict {
 }
 
 fn work_for(task: Task, progress: Progress?, route: Route) -> Work? {
+  claim if has_room_for(task, progress, route.legs) { succeeds }
   claim if succeeds { (result is none) == lasts(task, progress, route) }
   claim if succeeds and result is none {
     progress is some(start) and comes_home(task, start, route.legs)
@@ -155,6 +171,7 @@ fn work_for(task: Task, progress: Progress?, route: Route) -> Work? {
 }
 
 fn first_overdue_leg(task: Task, start: Progress, legs: [Trip]) -> Size? {
+  claim if has_room_for(task, start, legs) { succeeds }
   claim if succeeds and result is some(leg) { is_overdue_by(task, start, legs, leg) }
   claim if succeeds {
     every leg in 0..(result else legs.size) { not is_overdue_by(task, start, legs, leg) }

@@ -1,4 +1,4 @@
-import ./helpers { day, drive, job, serviced, small_schedule }
+import ./helpers { day, drive, flood, job, nearly_full, serviced, small_schedule }
 
 fn route(departs: Int, legs: List<Trip>) -> Route { Route { departs: day(departs), legs } }
 
@@ -56,4 +56,8 @@ test "a job that's dated after the departure can't clear it" {
     day(190),
     day(200),
   )
+}
+
+test "a route whose wear is too large to count is refused" {
+  expect plan(nearly_full(), route(1, [flood(1)])) fails :too_large
 }

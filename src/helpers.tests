@@ -35,6 +35,19 @@ pub fn drive(on: Int, km: Amount, dusty: Bool = false) -> Trip {
   Trip { date: day(on), km, hours: 1, dusty }
 }
 
+// Each of these wears the task of `nearly_full` by 100 billion km.
+pub fn flood(on: Int) -> Trip { Trip { date: day(on), km: 1, hours: 0, crossings: 10_000 } }
+
+// A vehicle whose one task has so much wear that another flood can't be counted.
+pub fn nearly_full() -> Vehicle {
+  hull = Item { name: "hull", factors: Factors { crossing_km: 10_000_000 } }
+  schedule = Schedule.new([Service { name: "refit", limits: Limits { km: 1 }, tasks: [hull] }])
+  var vehicle = Vehicle.new(schedule, 0)
+  vehicle.record(job(0, ["refit"]))
+  for _ in 0..9223 { vehicle.record(:trip(flood(0))) }
+  vehicle
+}
+
 // A vehicle that had a major service on day 0, at 1,000 km, and then these entries.
 pub fn serviced(entries: [Entry]) -> Vehicle {
   var vehicle = Vehicle.new(small_schedule(), 1000)

@@ -254,6 +254,10 @@ fn has_idle_factor(factors: Factors, limits: Limits) -> Bool {
 }
 
 pub fn Schedule.has_name(self, name: Str) -> Bool {
+  claim result == any service in @services {
+    service.name == name or any item in service.tasks { item.name == name }
+  }
+
   @services.any(service => service.name == name) or @tasks.any(task => task.name == name)
 }
 

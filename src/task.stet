@@ -122,6 +122,8 @@ pub fn earliest(a: Date?, b: Date?) -> Date? {
 pub fn Task.after_trip(self, progress: Progress, trip: Trip) -> Progress {
   spec added = @factors.wear_from(trip)
 
+  claim succeeds == progress.wear.has_room_for(added.km.units, added.hours.units)
+
   // A trip adds its wear, and never restarts the count of days.
   claim if succeeds {
     result.done_on == progress.done_on

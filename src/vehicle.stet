@@ -73,6 +73,9 @@ pub fn Entry.date(self) -> Date {
 }
 
 pub fn Vehicle.record(edit self, entry: Entry) {
+  // An entry is accepted if and only if it makes sense, and the totals can be counted.
+  claim succeeds == ((old self).makes_sense(entry) and (old self).has_room_for(entry))
+
   // An entry that's refused changes nothing.
   claim if fails { identical(self, old self) }
   claim identical(@schedule, old @schedule)
@@ -170,6 +173,36 @@ pub fn Vehicle.record(edit self, entry: Entry) {
   }
 }
 
+spec fn Vehicle.makes_sense(self, entry: Entry) -> Bool {
+  not @is_past(entry.date()) and match entry {
+    :trip(_) => true
+    :job(job) => fits(job, @schedule)
+    :reading(reading) => reading.odometer >= @odometer.reading
+    :odometer_replaced(replacement) => replacement.old_reading >= @odometer.reading
+  }
+}
+
+// Every name is in the schedule, and all that was left undone is part of the job.
+spec fn fits(job: Job, schedule: Schedule) -> Bool {
+  (every name in job.done + job.left_undone { schedule.has_name(name) })
+    and every name in job.left_undone { schedule.expand(job.done).has(name) }
+}
+
+spec fn Vehicle.has_room_for(self, entry: Entry) -> Bool {
+  km = km_added(@odometer, entry)
+  max(@odometer.distance.units, @odometer.logged_since.units) + km <= Int.max_value()
+    and every i, task in @schedule.tasks {
+      if @progress[i] is some(progress) {
+        if entry is :trip(trip) {
+          added = task.factors.wear_from(trip)
+          progress.wear.has_room_for(added.km.units, added.hours.units)
+        } else {
+          progress.wear.has_room_for(100 * km, 0)
+        }
+      }
+    }
+}
+
 // What the entry adds to the vehicle's distance, in hundredths.
 spec fn km_added(odometer: Odometer, entry: Entry) -> Int {
   match entry {
@@ -196,6 +229,8 @@ pub spec fn Vehicle.is_past(self, date: Date) -> Bool { @latest is some(latest) 
 
 // The state already holds every entry, so it can't answer for a day before the last of them.
 pub fn Vehicle.check_not_past(self, date: Date) {
+  claim fails == @is_past(date)
+
   if @latest is some(latest) and date < latest { fail Problem.out_of_order(date, latest) }
 }
 
@@ -225,6 +260,8 @@ fn Vehicle.read_odometer(edit self, date: Date, reading: Amount) {
 
 fn Vehicle.complete(edit self, job: Job) {
   proved require not @is_past(job.date)
+
+  claim succeeds == fits(job, old @schedule)
 
   for name in job.done + job.left_undone {
     if not @schedule.has_name(name) { fail Problem.unknown_name(name) }

@@ -1,4 +1,4 @@
-import ./helpers { day, drive, job, serviced, small_schedule }
+import ./helpers { day, drive, flood, job, nearly_full, serviced, small_schedule }
 
 // The whole km of wear on oil, filter, coolant and seats.
 fn Vehicle.worn_km(self) -> List<Int?> {
@@ -83,4 +83,11 @@ test "km that only the odometer shows wear a task out on the day of the reading"
   entry = each(reading(7, 6000), replaced(7, 6000, 0))
   oil = serviced([:trip(drive(1, 100)), entry, :trip(drive(9, 1))]).progress[0]
   expect oil?.worn_out_on == day(7) and oil?.wear.hours == 2
+}
+
+test "wear that's too large to count is refused, and changes nothing" {
+  var vehicle = nearly_full()
+  expect vehicle.record(:trip(flood(1))) fails :too_large
+  expect vehicle.odometer.distance == 9223 and vehicle.latest == day(0)
+  expect vehicle.worn_km() == [922_300_000_009_223]
 }

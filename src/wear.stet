@@ -77,12 +77,18 @@ spec fn is_at_least(wear: Wear, factor: Factor, trip: Trip) -> Bool {
     and wear.hours.units >= factor.units * trip.hours.units
 }
 
+// Whether these ten-thousandths can be added. There's room for about 900 trillion km or hours.
+pub spec fn Wear.has_room_for(self, km: Int, hours: Int) -> Bool {
+  @km.units + km <= Int.max_value() and @hours.units + hours <= Int.max_value()
+}
+
 // Returns none if the total is too large to hold.
 pub fn Wear.plus(self, more: Wear) -> Wear? {
-  spec km = @km.units + more.km.units
-  spec hours = @hours.units + more.hours.units
-  claim (result is none) == (km > Int.max_value() or hours > Int.max_value())
-  claim if result is some(total) { total.km.units == km and total.hours.units == hours }
+  claim (result is not none) == @has_room_for(more.km.units, more.hours.units)
+  claim if result is some(total) {
+    total.km.units == @km.units + more.km.units
+      and total.hours.units == @hours.units + more.hours.units
+  }
 
   Wear { km: try @km.checked_add(more.km), hours: try @hours.checked_add(more.hours) }
 }
