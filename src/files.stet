@@ -30,10 +30,49 @@ pub fn read_logbook(source: [u8]) -> Logbook { json.decode_strict<Logbook>(sourc
 pub fn read_route(source: [u8]) -> Route { json.decode_strict<Route>(source) }
 
 pub fn Logbook.replay(self, take schedule: Schedule) -> Vehicle {
+  spec start = Vehicle.new(old schedule, @odometer)
+
+  // Every entry is recorded, once and in order. If one is refused, it's the one that's named.
+  claim if succeeds { identical(after_entries(start, @entries), some(result)) }
+  claim if fails BadEntry { index, .. } {
+    index < @entries.size
+      and after_entries(start, @entries[..index]) is not none
+      and after_entries(start, @entries[..index + 1]) is none
+  }
+
+  claim if succeeds { identical(result.schedule, old schedule) }
+  claim if succeeds { result.latest == @entries.last().map(entry => entry.date()) }
+
+  // Whatever the odometers showed, no trip is lost from the distance.
+  claim if succeeds {
+    result.odometer.distance.units >= @odometer.units + trip_km(@entries)
+  }
+
   var vehicle = Vehicle.new(schedule, @odometer)
   for index, entry in @entries {
+    invariant identical(after_entries(start, @entries[..index]), some(vehicle))
+    invariant identical(vehicle.schedule, start.schedule)
+    invariant vehicle.latest == @entries[..index].last().map(earlier => earlier.date())
+    invariant vehicle.odometer.distance.units >= @odometer.units + trip_km(@entries[..index])
+
     vehicle.record(entry) catch problem { fail BadEntry { index, problem } }
   }
 
   vehicle
+}
+
+// Returns none if an entry is refused.
+spec fn after_entries(start: Vehicle, entries: [Entry]) -> Vehicle? {
+  last = entries.last() else return start
+  after_entry(try after_entries(start, entries[..entries.size - 1]), last)
+}
+
+// This is only for claims, which can't call a method that edits.
+fn after_entry(take vehicle: Vehicle, entry: Entry) -> Vehicle? {
+  vehicle.record(entry) catch _ { return none }
+  vehicle
+}
+
+spec fn trip_km(entries: [Entry]) -> Int {
+  entries.sum(entry => if entry is :trip(trip) { trip.km.units } else { 0 })
 }

@@ -37,6 +37,19 @@ test "an entry with a slip in it is refused" {
   expect with_entry(entry) fails json.Error { .. }
 }
 
+test "a logbook's entries are replayed as they're written, and never sorted" {
+  job = `{"type": "job", "date": "2027-01-02", "done": ["oil"]}`
+  trip = `{"type": "trip", "date": "2027-01-02", "km": 7, "hours": 1}`
+  expect with_entry(job + "," + trip).replay(small_schedule()).progress[0]?.wear.km == 7
+  expect with_entry(trip + "," + job).replay(small_schedule()).progress[0]?.wear.km == 0
+
+  earlier = trip.replace("01-02", "01-01")
+  expect with_entry(job + "," + earlier).replay(small_schedule()) fails BadEntry {
+    index: 1,
+    problem: :out_of_order(day(1), day(2)),
+  }
+}
+
 test "a refused entry is named by its place in the logbook" {
   job = `{"type": "job", "date": "2027-01-01", "done": ["oil"]}`
   expect with_entry(job + "," + job.replace("oil", "tea")).replay(small_schedule()) fails BadEntry {
