@@ -1,7 +1,8 @@
 // Where each service and task stands on a given day, and when it's due.
 
 import time { Date }
-import ./task { Margin, Progress, Standing, Task, earliest }
+import ./schedule { own_tasks, tasks_in }
+import ./task { Margin, Progress, Standing, Task, earliest, is_by }
 import ./vehicle { Vehicle }
 
 pub data TaskStatus {
@@ -21,10 +22,85 @@ pub data ServiceStatus {
 }
 
 pub fn of_services(vehicle: Vehicle, on: Date) -> List<ServiceStatus> {
-  of_tasks(vehicle, on).chunks_by(status => status.task.service[..]).map(tasks => summary(tasks))
+  spec services = vehicle.schedule.services
+
+  claim fails == vehicle.is_past(on)
+
+  // Each service is reported with its own tasks, which stand just as they do alone.
+  claim if succeeds {
+    result.size == services.size and every i, service in services {
+      result[i].name == service.name
+        and result[i].tasks.map(status => status.task) == own_tasks(service)
+    }
+  }
+
+  claim if succeeds {
+    result.flat_map(service => service.tasks) == of_tasks(vehicle, on)
+  }
+
+  claim if succeeds {
+    every service in result { sums_up_its_tasks(service) }
+  }
+
+  // No service looks fine once its date has come, or is called due before it.
+  claim if succeeds {
+    every service in result { agrees(service.standing, service.due_on, on) }
+  }
+
+  tasks = of_tasks(vehicle, on)
+  var statuses = List<ServiceStatus>(), start = 0
+  for at, service in vehicle.schedule.services {
+    invariant start == tasks_in(services[..at]).size and start <= tasks.size
+    invariant statuses.size == at and every i in 0..at {
+      statuses[i].name == services[i].name
+        and statuses[i].tasks.map(status => status.task) == own_tasks(services[i])
+    }
+
+    invariant statuses.flat_map(status => status.tasks) == tasks[..start]
+    invariant every status in statuses {
+      sums_up_its_tasks(status) and agrees(status.standing, status.due_on, on)
+    }
+
+    proof flat_map_join(services[..at + 1], services[at + 1..], each => own_tasks(each))
+    prove tasks_in(services)
+      == tasks_in(services[..at]) + own_tasks(service) + tasks_in(services[at + 1..])
+    end = start + service.tasks.size
+    statuses.push(summary(service.name, tasks[start..end]))
+    start = end
+  }
+
+  statuses
+}
+
+spec fn severity(standing: Standing) -> Int {
+  match standing {
+    :ok => 0
+    :due => 1
+    :overdue => 2
+    :no_record => 3
+  }
+}
+
+// The service has the worst of its tasks' standings, and the earliest of their dates.
+spec fn sums_up_its_tasks(service: ServiceStatus) -> Bool {
+  (any status in service.tasks { status.standing == service.standing })
+    and (every status in service.tasks { severity(status.standing) <= severity(service.standing) })
+    and if service.standing is :no_record {
+      service.due_on is none
+    } else {
+      every day: Date {
+        is_by(service.due_on, day) == any status in service.tasks { is_by(status.due_on, day) }
+      }
+    }
+}
+
+spec fn agrees(standing: Standing, due_on: Date?, on: Date) -> Bool {
+  (standing is :due | :overdue) == is_by(due_on, on)
 }
 
 pub fn of_tasks(vehicle: Vehicle, on: Date) -> List<TaskStatus> {
+  claim fails == vehicle.is_past(on)
+
   // Every task is reported, with its own standing.
   claim if succeeds {
     result.size == vehicle.schedule.tasks.size and every i, task in vehicle.schedule.tasks {
@@ -34,6 +110,21 @@ pub fn of_tasks(vehicle: Vehicle, on: Date) -> List<TaskStatus> {
           none => :no_record
         }
     }
+  }
+
+  // Its dates and its margin are its own too, and it has none without a record.
+  claim if succeeds {
+    every i, task in vehicle.schedule.tasks {
+      progress = vehicle.progress[i]
+      result[i].done_on == progress?.done_on
+        and result[i].due_on == (if progress is some(known) { task.due_on(known) } else { none })
+        and result[i].margin == progress.map(known => task.margin(known, on))
+    }
+  }
+
+  // No task looks fine once its date has come, or is called due before it.
+  claim if succeeds {
+    every status in result { agrees(status.standing, status.due_on, on) }
   }
 
   vehicle.check_not_past(on)
@@ -52,13 +143,23 @@ fn of_task(task: Task, known: Progress?, on: Date) -> TaskStatus {
   }
 }
 
-fn summary(tasks: [TaskStatus]) -> ServiceStatus {
+fn summary(name: Str, tasks: [TaskStatus]) -> ServiceStatus {
+  proved require tasks.size > 0
+
+  claim result.name == name and result.tasks == tasks and sums_up_its_tasks(result)
+
   var standing = Standing.ok, due_on: Date? = none
-  for status in tasks {
+  for at, status in tasks {
+    invariant standing is :ok or any seen in tasks[..at] { seen.standing == standing }
+    invariant every seen in tasks[..at] { severity(seen.standing) <= severity(standing) }
+    invariant every day: Date {
+      is_by(due_on, day) == any seen in tasks[..at] { is_by(seen.due_on, day) }
+    }
+
     if Int(status.standing) > Int(standing) { standing = status.standing }
     due_on = earliest(due_on, status.due_on)
   }
 
   if standing is :no_record { due_on = none }
-  ServiceStatus { name: tasks[0].task.service, standing, due_on, tasks: copy tasks }
+  ServiceStatus { name, standing, due_on, tasks: copy tasks }
 }
