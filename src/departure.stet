@@ -55,6 +55,21 @@ spec fn lasts_if_done(task: Task, route: Route) -> Bool {
   lasts(task, Progress { done_on: route.departs }, route)
 }
 
+// Whether this is the first leg by whose end the task is overdue, or else there's no such leg.
+spec fn is_first_overdue(task: Task, start: Progress, legs: [Trip], first: Size?) -> Bool {
+  (if first is some(leg) { is_overdue_by(task, start, legs, leg) } else { true })
+    and every leg in 0..(first else legs.size) { not is_overdue_by(task, start, legs, leg) }
+}
+
+// Whether the work has the right cause, and names the right legs.
+spec fn is_explained(work: Work, progress: Progress?, route: Route) -> Bool {
+  fresh = Progress { done_on: route.departs }
+  if not is_first_overdue(work.task, fresh, route.legs, work.overdue_anyway_on) { return false }
+  start = progress else return work.cause is :no_record
+  if work.task.standing(start, route.departs) is :overdue { return work.cause is :overdue_already }
+  work.cause is :overdue_on(leg) and is_first_overdue(work.task, start, route.legs, leg)
+}
+
 spec fn comes_home(task: Task, start: Progress, legs: [Trip]) -> Bool {
   last = legs.last() else return true
   not exceeds(
@@ -100,7 +115,16 @@ pub fn plan(vehicle: Vehicle, route: Route) -> Plan {
     }
   }
 
-  // Every task that wouldn't last is listed, and no other.
+  // Nor does it leave with a mandatory task that's overdue already.
+  claim if succeeds and result.verdict is :cleared {
+    every i, task in tasks {
+      if task.is_mandatory and vehicle.progress[i] is some(start) {
+        task.standing(start, route.departs) is not :overdue
+      }
+    }
+  }
+
+  // Every task that wouldn't last is listed with the reason, and no other is listed.
   claim if succeeds {
     every i, task in tasks {
       lasts(task, vehicle.progress[i], route) or any work in result.work { work.task == task }
@@ -110,7 +134,9 @@ pub fn plan(vehicle: Vehicle, route: Route) -> Plan {
   claim if succeeds {
     every work in result.work {
       any i in 0..tasks.size {
-        tasks[i] == work.task and not lasts(tasks[i], vehicle.progress[i], route)
+        tasks[i] == work.task
+          and not lasts(tasks[i], vehicle.progress[i], route)
+          and is_explained(work, vehicle.progress[i], route)
       }
     }
   }
@@ -147,12 +173,16 @@ fn work_for(task: Task, progress: Progress?, route: Route) -> Work? {
   claim if has_room_for(task, progress, route.legs) { succeeds }
   claim if succeeds { (result is none) == lasts(task, progress, route) }
   claim if succeeds and result is none {
-    progress is some(start) and comes_home(task, start, route.legs)
+    progress is some(start)
+      and comes_home(task, start, route.legs)
+      and task.standing(start, route.departs) is not :overdue
   }
 
   claim if succeeds and result is some(work) {
     work.task == task and (work.overdue_anyway_on is none) == lasts_if_done(task, route)
   }
+
+  claim if succeeds and result is some(work) { is_explained(work, progress, route) }
 
   cause: Cause = match progress {
     none => :no_record
@@ -172,10 +202,7 @@ fn work_for(task: Task, progress: Progress?, route: Route) -> Work? {
 
 fn first_overdue_leg(task: Task, start: Progress, legs: [Trip]) -> Size? {
   claim if has_room_for(task, start, legs) { succeeds }
-  claim if succeeds and result is some(leg) { is_overdue_by(task, start, legs, leg) }
-  claim if succeeds {
-    every leg in 0..(result else legs.size) { not is_overdue_by(task, start, legs, leg) }
-  }
+  claim if succeeds { is_first_overdue(task, start, legs, result) }
 
   var progress = start
   for at, leg in legs {

@@ -53,6 +53,11 @@ fn today() -> Date {
 }
 
 fn answer(command: Command) -> Answer {
+  // A script can rely on the exit code: a plan gives 0 just if the vehicle was cleared.
+  claim if succeeds and command is :plan(_, _, _) {
+    last departure.plan returned plan and (result.exit_code == 0) == (plan.verdict is :cleared)
+  }
+
   match command {
     :status(schedule, logbook, options) => {
       (name, vehicle) = load_vehicle(schedule, logbook)
