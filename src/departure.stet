@@ -1,9 +1,11 @@
 // What has to be done before a vehicle leaves on a planned route.
 
+part proved
+
 import json { Json }
 import time { Date }
 import ./task { Progress, Task, TooMuchWear, exceeds }
-import ./vehicle { Problem, Vehicle }
+import ./vehicle { Job, Problem, Vehicle }
 import ./wear { Trip, Wear }
 
 // The last leg ends back at the workshop.

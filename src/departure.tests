@@ -61,3 +61,10 @@ test "a job that's dated after the departure can't clear it" {
 test "a route whose wear is too large to count is refused" {
   expect plan(nearly_full(), route(1, [flood(1)])) fails :too_large
 }
+
+test "the listed work clears the vehicle, with or without more" {
+  vehicle = serviced([:trip(drive(1, 1500, dusty: true))])
+  circuit = route(2, [drive(3, 1000)])
+  expect plan(vehicle, circuit).verdict == :work_needed
+  expect listed_work_is_enough(vehicle, circuit, each([], ["seats"], ["major"]))
+}

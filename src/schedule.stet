@@ -265,6 +265,10 @@ pub fn Schedule.has_name(self, name: Str) -> Bool {
 pub fn Schedule.expand(self, names: [Text]) -> Set<Text> {
   // All that's inside a service that's found is found too, and nothing else is.
   claim every name in names { result.has(name) }
+  claim if names.is_empty() {
+    every name: Text { not result.has(name) }
+  }
+
   claim every service in @services, name: Text {
     if result.has(service.name) and holds(service, name) { result.has(name) }
   }

@@ -64,6 +64,11 @@ pub fn Vehicle.new(take schedule: Schedule, reading: Amount) -> Vehicle {
 }
 
 pub fn Entry.date(self) -> Date {
+  claim if self is :trip(trip) { result == trip.date }
+  claim if self is :job(job) { result == job.date }
+  claim if self is :reading(reading) { result == reading.date }
+  claim if self is :odometer_replaced(replacement) { result == replacement.date }
+
   match self {
     :trip(trip) => trip.date
     :job(job) => job.date

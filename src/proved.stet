@@ -1,0 +1,88 @@
+// Rules that take several calls to state. Each function makes the real calls, and returns whether
+// its rule held. They're only here to be proved.
+
+part of departure
+
+spec fn can_be_planned(vehicle: Vehicle, route: Route) -> Bool {
+  not vehicle.is_past(route.departs) and every i, task in vehicle.schedule.tasks {
+    has_room_for(task, vehicle.progress[i], route.legs)
+  }
+}
+
+// Once the required work is logged on the day of departure, the vehicle is cleared, unless the plan
+// said that the route is too long. The job may do other services and tasks too.
+pub fn listed_work_is_enough(take vehicle: Vehicle, route: Route, extra: List<Text>) -> Bool {
+  claim if can_be_planned(old vehicle, route)
+      and every name in extra { (old vehicle).schedule.has_name(name) } {
+    succeeds and result
+  }
+
+  first = plan(vehicle, route)
+  required = first.work.filter(work => work.task.is_mandatory).map(work => work.task.name)
+  spec before = vehicle
+  spec tasks = vehicle.schedule.tasks
+  spec fresh = Progress { done_on: route.departs }
+  prove every work in first.work {
+    if work.task.is_mandatory { required.has(work.task.name) }
+  }
+
+  prove every name in required { vehicle.schedule.has_name(name) }
+  log_job(edit vehicle, route.departs, required + extra)
+
+  prove every i, task in tasks {
+    if task.is_mandatory and not lasts(task, before.progress[i], route) {
+      vehicle.progress[i] == fresh
+    }
+  }
+
+  prove every i, task in tasks {
+    if lasts(task, before.progress[i], route) { lasts_if_done(task, route) }
+  } by {
+    doing_a_task_does_no_harm(task, before.progress[i], route)
+  }
+
+  prove if can_be_planned(before, route) { can_be_planned(vehicle, route) }
+
+  second = plan(vehicle, route)
+  prove (second.verdict is :route_too_long) == (first.verdict is :route_too_long)
+  second.verdict == if first.verdict is :route_too_long { :route_too_long } else { :cleared }
+}
+
+fn log_job(edit vehicle: Vehicle, date: Date, take done: List<Text>) {
+  claim identical(vehicle.schedule, (old vehicle).schedule)
+  claim if not (old vehicle).is_past(date)
+      and every name in old done { vehicle.schedule.has_name(name) } {
+    succeeds
+  }
+
+  claim if succeeds {
+    vehicle.latest == date
+      and not (old vehicle).is_past(date)
+      and every i, task in vehicle.schedule.tasks {
+        vehicle.progress[i] == Progress { done_on: date }
+          or (not (old done).has(task.name) and vehicle.progress[i] == (old vehicle).progress[i])
+      }
+  }
+
+  job = Job { date, done }
+  spec begun = vehicle.schedule.expand(job.done)
+  spec undone = vehicle.schedule.expand(job.left_undone)
+  vehicle.record(:job(job))
+  prove every task in vehicle.schedule.tasks { not undone.has(task.name) }
+  prove every name in old done { begun.has(name) }
+  prove every i, task in vehicle.schedule.tasks {
+    if begun.has(task.name) { vehicle.progress[i] == Progress { done_on: date } }
+  }
+
+  prove every i, task in vehicle.schedule.tasks {
+    if not begun.has(task.name) { vehicle.progress[i] == (old vehicle).progress[i] }
+  }
+}
+
+proof fn doing_a_task_does_no_harm(task: Task, progress: Progress?, route: Route) {
+  claim if progress is some(start)
+      and start.done_on <= route.departs
+      and lasts(task, progress, route) {
+    lasts_if_done(task, route)
+  }
+}
