@@ -4,6 +4,7 @@ part proved
 
 import json { Json }
 import time { Date }
+import ./status
 import ./task { Progress, Task, TooMuchWear, exceeds }
 import ./vehicle { Job, Problem, Vehicle }
 import ./wear { Trip, Wear }

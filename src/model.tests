@@ -211,6 +211,7 @@ test "the plan matches the model's, and its work is enough" (
   var vehicle = replayed(rules, steps)
   plan = departure.plan(vehicle, route)
   expect plan.verdict == verdict
+  expect departure.cleared_vehicle_lasts(vehicle, route)
   expect plan.work.map(work => work.task.name) == failing.map(i => Text(Part.all[i].name))
 
   done = plan.work.filter(work => work.task.is_mandatory).map(work => work.task.name)

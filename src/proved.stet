@@ -86,3 +86,47 @@ proof fn doing_a_task_does_no_harm(task: Task, progress: Progress?, route: Route
     lasts_if_done(task, route)
   }
 }
+
+// A cleared vehicle that drives its route as planned, and logs each leg, is never shown a mandatory
+// task that's overdue or has no record.
+pub fn cleared_vehicle_lasts(take vehicle: Vehicle, route: Route) -> Bool {
+  claim if succeeds { result }
+
+  if plan(vehicle, route).verdict is not :cleared { return true }
+  spec before = vehicle
+  for at, leg in route.legs {
+    invariant identical(vehicle.schedule, before.schedule)
+    invariant every i, task in vehicle.schedule.tasks {
+      if before.progress[i] is some(start) {
+        vehicle.progress[i] is some(now) and has_driven(task, start, route.legs[..at], now)
+      }
+    }
+
+    vehicle.record(:trip(leg))
+    prove every i, task in vehicle.schedule.tasks {
+      if before.progress[i] is some(start) {
+        vehicle.progress[i] is some(now) and has_driven(task, start, route.legs[..at + 1], now)
+      }
+    }
+
+    prove every i, task in vehicle.schedule.tasks {
+      if task.is_mandatory {
+        before.progress[i] is some(start) and not is_overdue_by(task, start, route.legs, at)
+      }
+    }
+
+    for line in status.of_tasks(vehicle, leg.date) {
+      if line.task.is_mandatory and line.standing is :overdue | :no_record { return false }
+    }
+  }
+
+  true
+}
+
+spec fn has_driven(task: Task, start: Progress, legs: [Trip], now: Progress) -> Bool {
+  now.done_on == start.done_on
+    and now.wear.km.units
+      == start.wear.km.units + legs.sum(trip => task.factors.wear_from(trip).km.units)
+    and now.wear.hours.units
+      == start.wear.hours.units + legs.sum(trip => task.factors.wear_from(trip).hours.units)
+}
