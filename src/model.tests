@@ -5,7 +5,7 @@ import time { Date }
 import ./departure { Route, Verdict }
 import ./helpers { day }
 import ./schedule { Item, Schedule, Service }
-import ./status
+import ./status { TaskStatus }
 import ./task { Limits, Standing }
 import ./vehicle { Job, Reading, Replacement, Vehicle }
 import ./wear { Factors, Hundredths, Trip }
@@ -13,24 +13,58 @@ import ./wear { Factors, Hundredths, Trip }
 type Few = Int where 0 <= it <= 3
 type Limit = Int where 1 <= it <= 24
 
-// The model's own copy of the nesting that `schedule_for` declares.
+// The model's own copy of the nesting that `schedule_for` declares. The tasks come first.
 table Part | tasks: List<Int> {
   oil      | [0]
   filter   | [1]
-  coolant  | [2]
-  minor    | [0]
-  medium   | [0, 1]
-  major    | [0, 1, 2]
+  belt     | [2]
+  coolant  | [3]
+  axle     | [4]
+  seats    | [5]
+  minor    | [0, 1]
+  medium   | [0, 1, 2]
+  major    | [0, 1, 2, 3, 4, 5]
 }
 
+const task_count = 6
+const own_tasks: List<List<Int>> = [[0, 1], [2], [3, 4, 5]]
+
+data Every { km: Limit?, hours: Limit?, days: Limit? }
+
 data Rule {
-  km: Limit,
-  hours: Limit?,
-  days: Limit?,
+  limits: Every,
   dust: Few,  // this and corrugation are the extra, so the factor is one more
   corrugation: Few,
   crossing_km: Few,
   is_mandatory: Bool,
+}
+
+// What the foreman writes: each service's limits, and each task with any limits of its own.
+data Written { services: [Every; 3], tasks: [Rule; task_count] }
+
+// The task's rule, with its service's limits filled in.
+fn Written.rule(self, task: Int) -> Rule {
+  service = own_tasks.find_where(tasks => tasks.has(task)) else panic("every task has a service")
+  own = @tasks[task].limits
+  var limits = @services[service]
+  if own.km is not none { limits.km = own.km }
+  if own.hours is not none { limits.hours = own.hours }
+  if own.days is not none { limits.days = own.days }
+  Rule { ..@tasks[task], limits }
+}
+
+// Mends what a schedule is refused for: a task with no limit, or a factor with none to count
+// against.
+fn Written.mended(self) -> Written {
+  var written = self
+  for i, edit task in written.tasks {
+    Every { km, hours, days } = @rule(i).limits
+    if km is none { task.crossing_km = 0 }
+    if km is none and hours is none { (task.dust, task.corrugation) = (0, 0) }
+    if km is none and hours is none and days is none { task.limits.days = 24 }
+  }
+
+  written
 }
 
 data Drive { km: Few, hours: Few, dusty: Bool, corrugated: Bool, crossings: Few }
@@ -60,7 +94,12 @@ fn km_added(steps: [Step]) -> Int {
   }
 }
 
-data Expected { standing: Standing, due_on: Date? = none, km_left: Int? = none }
+data Expected {
+  standing: Standing,
+  done_on: Date? = none,
+  due_on: Date? = none,
+  left: [Int?; 3] = [none, none, none],  // of the km, the hours and the days
+}
 
 fn expected(rule: Rule, task: Int, steps: [Step], today: Int) -> Expected {
   last_job = steps.find_last_where(step => {
@@ -69,7 +108,7 @@ fn expected(rule: Rule, task: Int, steps: [Step], today: Int) -> Expected {
 
   done = day_of(steps[..last_job + 1])
   var km = 0, hours = 0, due_days = List<Int>()
-  if rule.days is some(days) { due_days.push(done + days) }
+  if rule.limits.days is some(days) { due_days.push(done + days) }
   for end in last_job + 2..=steps.size {
     km += km_added(steps[..end])
     if steps[end - 1].action is :drive(drive) {
@@ -79,43 +118,73 @@ fn expected(rule: Rule, task: Int, steps: [Step], today: Int) -> Expected {
       hours += drive.hours * (1 + extra)
     }
 
-    if km >= rule.km or (rule.hours is some(limit) and hours >= limit) {
+    if (rule.limits.km is some(km_limit) and km >= km_limit)
+        or (rule.limits.hours is some(limit) and hours >= limit) {
       due_days.push(day_of(steps[..end]))
     }
   }
 
-  var over: List<Int> = [km - rule.km]
-  if rule.hours is some(limit) { over.push(hours - limit) }
-  if rule.days is some(limit) { over.push(today - done - limit) }
-  standing: Standing = if over.any(amount => amount > 0) {
-    :overdue
-  } else if over.has(0) {
-    :due
-  } else {
-    :ok
-  }
+  left = [
+    rule.limits.km.map(limit => limit - km),
+    rule.limits.hours.map(limit => limit - hours),
+    rule.limits.days.map(limit => done + limit - today),
+  ]
 
-  Expected { standing, due_on: due_days.min().map(number => day(number)), km_left: rule.km - km }
+  least = left.filter_map(amount => amount).min() else panic("every task has a limit")
+  Expected {
+    standing: if least < 0 { :overdue } else if least == 0 { :due } else { :ok },
+    done_on: day(done),
+    due_on: due_days.min().map(number => day(number)),
+    left,
+  }
 }
 
-// The rest turns the model's values into the library's.
+// A service's standing and due date, from its own tasks.
+fn expected_of_service(tasks: [Expected]) -> (Standing, Date?) {
+  if tasks.any(task => task.standing is :no_record) { return (:no_record, none) }
+  due_on = tasks.filter_map(task => task.due_on).min()
+  if tasks.any(task => task.standing is :overdue) { return (:overdue, due_on) }
+  (if tasks.any(task => task.standing is :due) { :due } else { :ok }, due_on)
+}
 
-fn schedule_for(rules: [Rule; 3]) -> Schedule {
-  Schedule.new(List.filled_by(3, i => {
-    rule = rules[i]
-    factors = Factors {
-      dust: Hundredths(1 + rule.dust),
-      corrugation: Hundredths(1 + rule.corrugation),
-      crossing_km: Hundredths(rule.crossing_km),
-    }
+// The rest turns the model's values into the library's, and back.
 
-    Service {
-      name: Part.all[3 + i].name,
-      limits: Limits { km: rule.km, hours: rule.hours, days: rule.days },
-      includes: if i == 0 { [] } else { [Part.all[2 + i].name] },
-      tasks: [Item { name: Part.all[i].name, factors, is_mandatory: rule.is_mandatory }],
-    }
+fn limits_for(limits: Every) -> Limits {
+  Limits { km: limits.km, hours: limits.hours, days: limits.days }
+}
+
+fn item_for(rule: Rule, task: Int) -> Item {
+  factors = Factors {
+    dust: Hundredths(1 + rule.dust),
+    corrugation: Hundredths(1 + rule.corrugation),
+    crossing_km: Hundredths(rule.crossing_km),
+  }
+
+  Item {
+    name: Part.all[task].name,
+    limits: limits_for(rule.limits),
+    factors,
+    is_mandatory: rule.is_mandatory,
+  }
+}
+
+fn schedule_for(written: Written) -> Schedule {
+  Schedule.new(List.filled_by(3, i => Service {
+    name: Part.all[task_count + i].name,
+    limits: limits_for(written.services[i]),
+    includes: if i == 0 { [] } else { [Part.all[task_count + i - 1].name] },
+    tasks: own_tasks[i].map(task => item_for(written.tasks[task], task)),
   }))
+}
+
+fn reported(line: TaskStatus) -> Expected {
+  left = [
+    line.margin?.km.map(km => km.to_int(:down)),
+    line.margin?.hours.map(hours => hours.to_int(:down)),
+    line.margin?.days,
+  ]
+
+  Expected { standing: line.standing, done_on: line.done_on, due_on: line.due_on, left }
 }
 
 fn trip_for(drive: Drive, date: Date) -> Trip {
@@ -123,8 +192,8 @@ fn trip_for(drive: Drive, date: Date) -> Trip {
   Trip { date, km: Hundredths(km), hours: Hundredths(hours), dusty, corrugated, crossings }
 }
 
-fn replayed(rules: [Rule; 3], steps: [Step]) -> Vehicle {
-  var vehicle = Vehicle.new(schedule_for(rules), 0), shown = 0
+fn replayed(written: Written, steps: [Step]) -> Vehicle {
+  var vehicle = Vehicle.new(schedule_for(written), 0), shown = 0
   for i, step in steps {
     date = day(day_of(steps[..i + 1]))
     match step.action {
@@ -153,17 +222,27 @@ fn replayed(rules: [Rule; 3], steps: [Step]) -> Vehicle {
   vehicle
 }
 
-test "the status matches the model's" (rules: [Rule; 3], steps: List<Step>, days_later: Few) {
-  vehicle = replayed(rules, steps)
+// Most short histories leave a task with no record, so each is also tried after a full service.
+const full_service = Step { days_later: 0, action: :job(:major, none) }
+
+fn each_start(history: [Step]) -> List<Step> {
+  if each(true, false) { [full_service] + history } else { copy history }
+}
+
+test "the status matches the model's" (drawn: Written, history: List<Step>, days_later: Few) {
+  written = drawn.mended()
+  steps = each_start(history)
+  vehicle = replayed(written, steps)
   today = day_of(steps) + days_later
   expect vehicle.odometer.distance
     == Hundredths(indexes(steps.size).sum(i => km_added(steps[..i + 1])))
 
   services = status.of_services(vehicle, day(today))
-  for i, rule in rules {
-    km_left = services[i].tasks[0].margin?.km.map(km => km.to_int(:down))
-    expect Expected { standing: services[i].standing, due_on: services[i].due_on, km_left }
-      == expected(rule, i, steps, today)
+  expect services.map(service => service.name) == ["minor", "medium", "major"]
+  for i, service in services {
+    tasks = own_tasks[i].map(task => expected(written.rule(task), task, steps, today))
+    expect service.tasks.map(line => reported(line)) == tasks
+    expect (service.standing, service.due_on) == expected_of_service(tasks)
   }
 }
 
@@ -176,13 +255,14 @@ fn lasts(rule: Rule, task: Int, steps: [Step], legs: [Step]) -> Bool {
 }
 
 test "the plan matches the model's, and its work is enough" (
-  rules: [Rule; 3],
+  drawn: Written,
   history: List<Step>,
   first_leg: (Few, Drive),
   other_legs: [(Few, Drive)?; 3],
 ) {
-  serviced = Step { days_later: 0, action: :job(:major, none) }
-  steps = if each(true, false) { [serviced] + history } else { copy history }
+  written = drawn.mended()
+  rules = indexes(task_count).map(task => written.rule(task))
+  steps = each_start(history)
   legs = ([first_leg] + other_legs.filter_map(leg => leg)).map(((days_later, drive)) => Step {
     days_later,
     action: :drive(drive),
@@ -197,9 +277,9 @@ test "the plan matches the model's, and its work is enough" (
     }),
   }
 
-  failing = indexes(3).filter(i => not lasts(rules[i], i, steps, legs))
+  failing = indexes(task_count).filter(i => not lasts(rules[i], i, steps, legs))
   required = failing.filter(i => rules[i].is_mandatory)
-  is_hopeless = required.any(i => not lasts(rules[i], i, steps + [serviced], legs))
+  is_hopeless = required.any(i => not lasts(rules[i], i, steps + [full_service], legs))
   verdict: Verdict = if is_hopeless {
     :route_too_long
   } else if required.is_empty() {
@@ -208,7 +288,7 @@ test "the plan matches the model's, and its work is enough" (
     :work_needed
   }
 
-  var vehicle = replayed(rules, steps)
+  var vehicle = replayed(written, steps)
   plan = departure.plan(vehicle, route)
   expect plan.verdict == verdict
   expect departure.cleared_vehicle_lasts(vehicle, route)
