@@ -71,6 +71,31 @@ test "a limit below 1, a factor below 1 or a name that can't be shown is refused
   expect read_schedule(source) fails json.Error { .. }
 }
 
+fn with_trip(km: Str, hours: Str, crossings: Str) -> Logbook {
+  fields = `"km": ` + km + `, "hours": ` + hours + `, "crossings": ` + crossings
+  with_entry(`{"type": "trip", "date": "2027-01-01", ` + fields + "}")
+}
+
+test "a trip's numbers are accepted up to their largest, and no further" {
+  expect with_trip("10000000", "10000000", "10000") succeeds
+  expect with_trip("0", "0", "0") succeeds
+  expect with_trip("10000000.01", "0", "0") fails json.Error { .. }
+  expect with_trip("0", "10000000.01", "0") fails json.Error { .. }
+  expect with_trip("0", "0", "10001") fails json.Error { .. }
+}
+
+fn with_task(km: Str, dust: Str) -> Schedule {
+  task = `{"name": "oil", "every": {"km": ` + km + `}, "wear": {"dust": ` + dust + "}}"
+  read_schedule(`{"services": [{"name": "minor", "tasks": [` + task + "]}]}")
+}
+
+test "a limit or a factor is accepted up to its largest, and no further" {
+  expect with_task("10000000", "1000") succeeds
+  expect with_task("1", "1") succeeds
+  expect with_task(each("10000001", "1.5"), "1") fails json.Error { .. }
+  expect with_task("1", each("1000.01", "1.001")) fails json.Error { .. }
+}
+
 test "a route needs legs, in order from its departure" {
   dates: List<Text> = each([], ["2027-01-04"], ["2027-01-09", "2027-01-08"])
   legs = dates.map(date => `{"km": 1, "hours": 1, "date": "` + date + `"}`).join(",")

@@ -39,6 +39,16 @@ echo '{"departs": "2020-02-01", "legs": [{"date": "2020-02-21", "km": 1, "hours"
 expect_exit 1 "$PROGRAM" plan schedule.json logbook.json route.json
 expect_text out 'air filter  minor  overdue by leg 1, 2020-02-21'
 
+# A vehicle that's cleared still doesn't exit with 0 if nobody could read the plan.
+echo '{"departs": "2020-02-01", "legs": [{"date": "2020-02-21", "km": 0, "hours": 0}]}' > route.json
+expect_exit 0 "$PROGRAM" plan schedule.json logbook.json route.json
+if [ -e /dev/full ]; then
+  expect_exit 3 sh -c '"$PROGRAM" plan schedule.json logbook.json route.json > /dev/full'
+  expect_text err 'the output is incomplete'
+fi
+
+expect_exit 2 "$PROGRAM" plan schedule.json logbook.json
+expect_exit 2 "$PROGRAM" status schedule.json logbook.json --on 2020-02-30
 expect_exit 2 "$PROGRAM" status schedule.json missing
 expect_text err 'no such file or folder'
 
