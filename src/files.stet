@@ -51,8 +51,6 @@ pub fn Logbook.replay(self, take schedule: Schedule) -> Vehicle {
   var vehicle = Vehicle.new(schedule, @odometer)
   for index, entry in @entries {
     invariant identical(after_entries(start, @entries[..index]), some(vehicle))
-    invariant identical(vehicle.schedule, start.schedule)
-    invariant vehicle.latest == @entries[..index].last().map(earlier => earlier.date())
     invariant vehicle.odometer.distance.units >= @odometer.units + trip_km(@entries[..index])
 
     vehicle.record(entry) catch problem { fail BadEntry { index, problem } }

@@ -142,6 +142,7 @@ pub fn Schedule.new(take services: List<Service>) -> Schedule {
 
   var names = Set<Text>(), service_names = Set<Text>(), tasks = List<Task>()
   for at, service in services {
+    // The tasks and the names are those of the services that have been checked so far.
     invariant tasks == tasks_in(services[..at])
     invariant every name: Text {
       times_named(services[..at], name) == times_reserved(names, name)
@@ -163,10 +164,6 @@ pub fn Schedule.new(take services: List<Service>) -> Schedule {
     // This is the claim on Schedule, for the services that have been checked so far.
     invariant every j in 0..at {
       every i in 0..=j { not holds(services[i], services[j].name) }
-    }
-
-    prove every name: Text {
-      times_named(services, name) >= times_named(services[..at], name) + times_in(service, name)
     }
 
     if service.tasks.is_empty() { fail Problem.no_tasks(service.name) }

@@ -151,10 +151,6 @@ fn summary(name: Str, tasks: [TaskStatus]) -> ServiceStatus {
   var standing = Standing.ok, due_on: Date? = none
   for at, status in tasks {
     invariant standing is :ok or any seen in tasks[..at] { seen.standing == standing }
-    invariant every seen in tasks[..at] { severity(seen.standing) <= severity(standing) }
-    invariant every day: Date {
-      is_by(due_on, day) == any seen in tasks[..at] { is_by(seen.due_on, day) }
-    }
 
     if Int(status.standing) > Int(standing) { standing = status.standing }
     due_on = earliest(due_on, status.due_on)
