@@ -94,6 +94,8 @@ spec fn has_room_for(task: Task, progress: Progress?, legs: [Trip]) -> Bool {
 pub fn plan(vehicle: Vehicle, route: Route) -> Plan {
   spec tasks = vehicle.schedule.tasks
 
+  claim never panics
+
   // Every route gets a plan, unless it leaves before the last entry or its wear can't be counted.
   claim if vehicle.is_past(route.departs) { fails }
   claim if fails {

@@ -32,6 +32,8 @@ pub fn read_route(source: [u8]) -> Route { json.decode_strict<Route>(source) }
 pub fn Logbook.replay(self, take schedule: Schedule) -> Vehicle {
   spec start = Vehicle.new(old schedule, @odometer)
 
+  claim never panics
+
   // Every entry is recorded, once and in order. If one is refused, it's the one that's named.
   claim if succeeds { identical(after_entries(start, @entries), some(result)) }
   claim if fails BadEntry { index, .. } {

@@ -129,6 +129,7 @@ spec fn holds(service: Service, name: Str) -> Bool {
 }
 
 pub fn Schedule.new(take services: List<Service>) -> Schedule {
+  claim never panics
   claim if succeeds { result.services == services }
 
   // Every schedule that makes sense is accepted, and no other.

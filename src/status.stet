@@ -24,6 +24,7 @@ pub data ServiceStatus {
 pub fn of_services(vehicle: Vehicle, on: Date) -> List<ServiceStatus> {
   spec services = vehicle.schedule.services
 
+  claim never panics
   claim fails == vehicle.is_past(on)
 
   // Each service is reported with its own tasks, which stand just as they do alone.
