@@ -46,4 +46,6 @@ SPEC.md is a short brief, so each of these is a guess that the foreman should co
   limit, or a wear factor with no limit in km or hours to count against (km, for crossings).
 - Limits are whole numbers from 1 to 10,000,000. Distances, hours and readings are 0 to 10,000,000
   and factors 1 to 1,000, with up to two decimal places. A trip has up to 10,000 crossings.
+- An entry or a route is refused if it would take a task's wear past what can be counted, which is
+  about 900 trillion km or hours.
 - The km and hours that a report shows as left are on good road, and are negative past the limit.

@@ -61,20 +61,47 @@ Only src/main.stet touches files or the clock. From another module in src/:
 
 ## What's proved, and what's tested
 
-These are proved for all input that the library accepts:
-- A task is due once any of its limits is reached, and overdue once any is passed.
-- A job resets the tasks that it names, or that are inside the services that it names, except those
-  left undone. It changes no other task, and nothing but a job takes wear off a task.
-- No entry lowers the vehicle's distance, and what a new odometer shows makes no difference to it.
-  Every km that the vehicle gains counts against every task that has a record.
-- Rough terrain never counts for less than good road.
-- A vehicle is cleared if and only if every mandatory task has a record and wouldn't be overdue at
-  the end of any leg. The plan lists just the tasks that fail that test. Each mandatory one would
-  last the route if it were done on the day of departure, unless the verdict says otherwise.
-- An entry that's refused changes nothing.
+These are proved for all input, from the values that the files were read into up to the library's
+answers:
+- **The schedule.** Its tasks are just those that the foreman wrote, with their own factors, whether
+  they're mandatory, and their own limits or else their service's. A schedule is accepted if and
+  only if it meets the rules in NOTES.md and each service includes only earlier ones.
+- **Terrain.** Dust, corrugation and crossings add exactly the wear that NOTES.md gives. Rough
+  terrain never counts for less than good road, or for less than the factor that was set for it.
+- **Replay.** Every entry is recorded, once and in order, or else the first that's refused is named.
+  An entry is refused only, and always, if it's out of order, has a name that's unknown or was left
+  undone outside its job, runs the odometer backward, or makes a total too large to count. A refused
+  entry changes nothing.
+- **Jobs.** A job resets the tasks that it names, or that are inside the services that it names,
+  except those left undone. It changes no other task, and nothing but a job takes wear off a task.
+- **Odometers.** No entry lowers the vehicle's distance, no trip is lost from it, and what a new
+  odometer shows makes no difference to it. Km that only an odometer shows count exactly once, as
+  good road, against every task that has a record.
+- **Due dates.** A task is due once any of its limits is reached, and overdue once any is passed.
+  Its due date is the day that its days run out, or that of the entry which took it to a limit in km
+  or hours, whichever is first. The km, hours and days that are left are exact.
+- **Services.** Each is reported with its own tasks, the worst of their standings and the earliest
+  of their dates, or with no date if one has no record. A task or a service that has a record is
+  shown as due or overdue if and only if its due date has come.
+- **Clearance.** A vehicle is cleared if and only if every mandatory task has a record and wouldn't
+  be overdue at the end of any leg. The plan lists just the tasks that fail that test, mandatory or
+  not, each with the right reason and leg. If a cleared vehicle's legs are then logged as they were
+  planned, no mandatory task is shown as overdue on the day that any of them ends.
+- **The work is enough.** If the required work is logged on the day of departure, with or without
+  more, that job is accepted and the vehicle is cleared, unless the route was called too long.
+- **Answers.** Any day from the last entry on gets a status, and any route that leaves then gets a
+  plan. That, and the rule about the work, hold while each task's wear to the end of the route is
+  under 900 trillion km and hours. Checking a schedule, replaying, status and plan never panic.
 
-These are only tested, by examples, and most also against a model that rereads the whole logbook:
-the exact weight of each terrain, the due dates, a service's standing, turning a schedule's services
-into tasks, the reason and the leg that a plan gives, and which input is accepted or refused. So are
-reading the files and printing the reports. Ranges of numbers, and the order of a route's legs, are
-checked at run time. A logbook of 220,000 entries with 200 tasks takes about half a second.
+The proofs stop at the library's edge. In the command, one thing is proved: a plan's exit code is
+chosen to be 0 if and only if the verdict is cleared. These are only tested:
+- reading JSON into those values, including the names of the fields and their defaults
+- that the command passes on the right files and day, and ends with the code that was chosen
+- the printed reports, and which reason a refusal gives
+
+These are checked at run time, as each value is made or read: the ranges of numbers, that a name
+isn't blank and has no control characters, and that a route has legs, in order of date.
+
+A claim can share the code's mistakes, so src/model.tests also compares statuses and plans with a
+separate model that rereads the whole logbook. A logbook of 220,000 entries with 200 tasks takes
+about half a second.
