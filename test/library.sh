@@ -1,0 +1,46 @@
+#!/bin/sh
+# Adds the library to a new project, as its users would, and asks it about the example files.
+set -eu
+
+library=$(cd "$(dirname "$0")/.." && pwd)
+stet new caller tool empty
+cd caller
+stet add "$library" safari/service_due
+cp "$library"/examples/*.json src/
+
+cat > src/main.stet <<'END'
+import safari/service_due
+import safari/service_due/departure
+import safari/service_due/status
+import safari/service_due/vehicle { Job }
+
+const schedule_json: [u8] = embed "schedule.json"
+const logbook_json: [u8] = embed "logbook.json"
+const route_json: [u8] = embed "route.json"
+
+fn main() {
+  schedule = service_due.read_schedule(schedule_json)
+  route = service_due.read_route(route_json)
+  var cruiser = service_due.read_logbook(logbook_json).replay(schedule)
+  for service in status.of_services(cruiser, route.departs) {
+    Console.print("{service.name} is due on {service.due_on else panic("each has a record")}")
+  }
+
+  plan = departure.plan(cruiser, route)
+  done = plan.work.filter(work => work.task.is_mandatory).map(work => work.task.name)
+  Console.print("{plan.verdict.name}: {done.join(", ")}")
+
+  cruiser.record(:job(Job { date: route.departs, done }))
+  Console.print(departure.plan(cruiser, route).verdict.name)
+}
+END
+
+stet build --dev -o tmp/caller
+tmp/caller > out
+diff - out <<'END'
+bush check is due on 2027-01-15
+minor is due on 2027-05-30
+major is due on 2027-01-20
+work_needed: grease driveline, torque suspension, air filter, axle oil
+cleared
+END
