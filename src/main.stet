@@ -1,15 +1,16 @@
-// The command, which reads the files, asks the library and prints its answer.
+// The command, which reads the files, asks the library and prints its answer. It imports the
+// library by name, so it can only use what other projects can.
 
 import cli
 import io
 import system
 import time { Date }
 import zone
-import ./departure
-import ./files
+import service_due
+import service_due/departure
+import service_due/status
+import service_due/vehicle { Vehicle }
 import ./report
-import ./status
-import ./vehicle { Vehicle }
 
 const exit_not_cleared: u8 = 1
 const exit_bad_input: u8 = 2
@@ -40,9 +41,9 @@ fn load<T: Owned, E: Shown>(file: cli.File, parse: fn([u8]) -> T fails E) -> T {
 }
 
 fn load_vehicle(schedule_file: cli.File, logbook_file: cli.File) -> (Text, Vehicle) {
-  schedule = load(schedule_file, source => files.read_schedule(source))
+  schedule = load(schedule_file, source => service_due.read_schedule(source))
   load(logbook_file, source => {
-    logbook = files.read_logbook(source)
+    logbook = service_due.read_logbook(source)
     (logbook.vehicle, logbook.replay(schedule))
   })
 }
@@ -67,7 +68,7 @@ fn answer(command: Command) -> Answer {
     }
     :plan(schedule, logbook, route_file) => {
       (name, vehicle) = load_vehicle(schedule, logbook)
-      route = load(route_file, source => files.read_route(source))
+      route = load(route_file, source => service_due.read_route(source))
       plan = departure.plan(vehicle, route) catch e {
         fail BadInput { message: "{route_file.path()}: {e}" }
       }

@@ -2,11 +2,11 @@
 
 import time { Date }
 import unicode
-import ./departure { Plan, Route, Verdict, Work }
-import ./odometer { Distance }
-import ./status { ServiceStatus, TaskStatus }
-import ./task { Standing }
-import ./wear { Hundredths }
+import service_due/departure { Plan, Route, Verdict, Work }
+import service_due/odometer { Distance }
+import service_due/status { ServiceStatus, TaskStatus }
+import service_due/task { Standing }
+import service_due/wear { Hundredths }
 
 table label(standing: Standing) -> Str {
   :ok        => "ok"
