@@ -52,12 +52,20 @@ a `name`, and may have:
 
 ## The library
 
-Only src/main.stet touches files or the clock. From another module in src/:
+It's the modules at the top of this folder, and touches no files and no clock. The command is in
+src/. In your own Stet project, run `stet add DIR safari/service_due`, where DIR is this folder.
+Then:
 
-    schedule = files.read_schedule(schedule_json)                // or Schedule.new(services)
-    vehicle = files.read_logbook(logbook_json).replay(schedule)  // or Vehicle.new, then record
+    import safari/service_due
+    import safari/service_due/departure
+    import safari/service_due/status
+
+    schedule = service_due.read_schedule(schedule_json)                // or Schedule.new(services)
+    vehicle = service_due.read_logbook(logbook_json).replay(schedule)  // or Vehicle.new and record
     services = status.of_services(vehicle, today)
-    plan = departure.plan(vehicle, files.read_route(route_json))
+    plan = departure.plan(vehicle, service_due.read_route(route_json))
+
+test/library.sh has a whole program.
 
 ## What's proved, and what's tested
 
@@ -102,6 +110,6 @@ chosen to be 0 if and only if the verdict is cleared. These are only tested:
 These are checked at run time, as each value is made or read: the ranges of numbers, that a name
 isn't blank and has no control characters, and that a route has legs, in order of date.
 
-A claim can share the code's mistakes, so src/model.tests also compares statuses and plans with a
+A claim can share the code's mistakes, so model.tests also compares statuses and plans with a
 separate model that rereads the whole logbook. A logbook of 220,000 entries with 200 tasks takes
 about half a second.

@@ -3,10 +3,10 @@
 
 import cli
 import io
+import service_due
 import system
 import time { Date }
 import zone
-import service_due
 import service_due/departure
 import service_due/status
 import service_due/vehicle { Vehicle }

@@ -1,5 +1,7 @@
 // Where each service and task stands on a given day, and when it's due.
 
+pub module
+
 import time { Date }
 import ./schedule { own_tasks, tasks_in }
 import ./task { Margin, Progress, Standing, Task, earliest, is_by }
@@ -21,7 +23,7 @@ pub data ServiceStatus {
   tasks: List<TaskStatus>,
 }
 
-pub fn of_services(vehicle: Vehicle, on: Date) -> List<ServiceStatus> {
+pub fn of_services(vehicle: Vehicle, on: Date) -> List<ServiceStatus> fails vehicle.Problem {
   spec services = vehicle.schedule.services
 
   claim never panics
@@ -99,7 +101,7 @@ spec fn agrees(standing: Standing, due_on: Date?, on: Date) -> Bool {
   (standing is :due | :overdue) == is_by(due_on, on)
 }
 
-pub fn of_tasks(vehicle: Vehicle, on: Date) -> List<TaskStatus> {
+pub fn of_tasks(vehicle: Vehicle, on: Date) -> List<TaskStatus> fails vehicle.Problem {
   claim fails == vehicle.is_past(on)
 
   // Every task is reported, with its own standing.

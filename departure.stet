@@ -1,5 +1,7 @@
 // What has to be done before a vehicle leaves on a planned route.
 
+pub module
+
 part proved
 
 import json { Json }
@@ -91,7 +93,7 @@ spec fn has_room_for(task: Task, progress: Progress?, legs: [Trip]) -> Bool {
   )
 }
 
-pub fn plan(vehicle: Vehicle, route: Route) -> Plan {
+pub fn plan(vehicle: Vehicle, route: Route) -> Plan fails Problem {
   spec tasks = vehicle.schedule.tasks
 
   claim never panics

@@ -1,5 +1,7 @@
 // The distance that a vehicle has covered, from its logged trips and its odometers.
 
+pub module
+
 import ./wear { Amount, Hundredths }
 
 pub type Distance = Hundredths where it >= 0

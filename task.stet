@@ -1,5 +1,7 @@
 // One maintenance task, and the rule for when it falls due.
 
+pub module
+
 import time { Date }
 import ./wear { Factors, Trip, Wear, Worn }
 
@@ -119,7 +121,7 @@ pub fn earliest(a: Date?, b: Date?) -> Date? {
   if second < first { second } else { first }
 }
 
-pub fn Task.after_trip(self, progress: Progress, trip: Trip) -> Progress {
+pub fn Task.after_trip(self, progress: Progress, trip: Trip) -> Progress fails TooMuchWear {
   spec added = @factors.wear_from(trip)
 
   claim succeeds == progress.wear.has_room_for(added.km.units, added.hours.units)

@@ -1,5 +1,10 @@
-// Reads schedules, logbooks and routes from JSON. A field that isn't known is refused, since a
-// misspelled "left_undone" or "dusty" would otherwise hide wear.
+// Reads schedules, logbooks and routes from JSON, and replays a logbook into a vehicle. Pass that
+// to service_due/status for its due dates, or to service_due/departure to plan a route.
+//
+// A field that isn't known is refused, since a misspelled "left_undone" or "dusty" would otherwise
+// hide wear.
+
+pub module
 
 import json { Json }
 import ./departure { Route }
@@ -21,15 +26,17 @@ BadEntry is Shown {
   fn text(self) -> Text { "\"entries[{@index}]\": {@problem}" }
 }
 
-pub fn read_schedule(source: [u8]) -> Schedule {
+pub fn read_schedule(source: [u8]) -> Schedule fails json.Error | schedule.Problem {
   Schedule.new(json.decode_strict<ScheduleFile>(source).services)
 }
 
-pub fn read_logbook(source: [u8]) -> Logbook { json.decode_strict<Logbook>(source) }
+pub fn read_logbook(source: [u8]) -> Logbook fails json.Error {
+  json.decode_strict<Logbook>(source)
+}
 
-pub fn read_route(source: [u8]) -> Route { json.decode_strict<Route>(source) }
+pub fn read_route(source: [u8]) -> Route fails json.Error { json.decode_strict<Route>(source) }
 
-pub fn Logbook.replay(self, take schedule: Schedule) -> Vehicle {
+pub fn Logbook.replay(self, take schedule: Schedule) -> Vehicle fails BadEntry {
   spec start = Vehicle.new(old schedule, @odometer)
 
   claim never panics

@@ -11,7 +11,7 @@ spec fn can_be_planned(vehicle: Vehicle, route: Route) -> Bool {
 
 // Once the required work is logged on the day of departure, the vehicle is cleared, unless the plan
 // said that the route is too long. The job may do other services and tasks too.
-pub fn listed_work_is_enough(take vehicle: Vehicle, route: Route, extra: List<Text>) -> Bool {
+internal fn listed_work_is_enough(take vehicle: Vehicle, route: Route, extra: List<Text>) -> Bool {
   claim if can_be_planned(old vehicle, route)
       and every name in extra { (old vehicle).schedule.has_name(name) } {
     succeeds and result
@@ -70,7 +70,7 @@ fn log_job(edit vehicle: Vehicle, date: Date, take done: List<Text>) {
 
 // A cleared vehicle that drives its route as planned, and logs each leg, is never shown a mandatory
 // task that's overdue or has no record.
-pub fn cleared_vehicle_lasts(take vehicle: Vehicle, route: Route) -> Bool {
+internal fn cleared_vehicle_lasts(take vehicle: Vehicle, route: Route) -> Bool {
   claim if succeeds { result }
 
   if plan(vehicle, route).verdict is not :cleared { return true }

@@ -1,5 +1,7 @@
 // Trips, and how much they wear a part. Nothing here is rounded.
 
+pub module
+
 import time { Date }
 
 pub type Hundredths = Decimal(2)

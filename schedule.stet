@@ -1,5 +1,7 @@
 // The foreman's services, the tasks in each, and which services include which.
 
+pub module
+
 import json { Json }
 import ./task { Limits, Task }
 import ./wear { Factors }
@@ -128,7 +130,7 @@ spec fn holds(service: Service, name: Str) -> Bool {
     or any item in service.tasks { item.name == name }
 }
 
-pub fn Schedule.new(take services: List<Service>) -> Schedule {
+pub fn Schedule.new(take services: List<Service>) -> Schedule fails Problem {
   claim never panics
   claim if succeeds { result.services == services }
 

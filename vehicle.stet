@@ -1,5 +1,7 @@
 // A vehicle's state, which is built by replaying its logbook one entry at a time.
 
+pub module
+
 import json { Json }
 import time { Date }
 import ./odometer { Odometer }
@@ -77,7 +79,7 @@ pub fn Entry.date(self) -> Date {
   }
 }
 
-pub fn Vehicle.record(edit self, entry: Entry) {
+pub fn Vehicle.record(edit self, entry: Entry) fails Problem {
   // An entry is accepted if and only if it makes sense, and the totals can be counted.
   claim succeeds == ((old self).makes_sense(entry) and (old self).has_room_for(entry))
 
@@ -233,7 +235,7 @@ spec fn is_no_fresher(after: Progress?, before: Progress?) -> Bool {
 pub spec fn Vehicle.is_past(self, date: Date) -> Bool { @latest is some(latest) and date < latest }
 
 // The state already holds every entry, so it can't answer for a day before the last of them.
-pub fn Vehicle.check_not_past(self, date: Date) {
+pub fn Vehicle.check_not_past(self, date: Date) fails Problem {
   claim fails == @is_past(date)
 
   if @latest is some(latest) and date < latest { fail Problem.out_of_order(date, latest) }

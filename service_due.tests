@@ -2,9 +2,9 @@ import ./helpers { day, small_schedule }
 import ./task { Limits }
 import ./wear { Factors, Trip }
 
-const example_schedule: [u8] = embed "../examples/schedule.json"
-const example_logbook: [u8] = embed "../examples/logbook.json"
-const example_route: [u8] = embed "../examples/route.json"
+const example_schedule: [u8] = embed "examples/schedule.json"
+const example_logbook: [u8] = embed "examples/logbook.json"
+const example_route: [u8] = embed "examples/route.json"
 
 test "the example files are read" {
   schedule = read_schedule(example_schedule)
