@@ -1,8 +1,19 @@
 # Notes
 
 ## Open questions
-SPEC.md is a short brief, so each of these is a guess that the foreman should confirm.
+SPEC.md is a short brief, so each of these is a guess that the foreman should confirm. The first
+three can clear a vehicle that shouldn't leave.
 
+- **Does an old job cover a task that was added to its service later?** Yes, since the whole logbook
+  is replayed against today's schedule. Add "wheel bearings" to the major service, and they show as
+  done at the last major, though nobody touched them. The alternative is a date on each task, before
+  which its service doesn't cover it.
+- **How should km that no trip explains count?** As good road with no engine hours. So a task whose
+  only limit is 250 hours is still cleared after 40,000 km that only the odometer shows, and dust on
+  those km is missed. The alternatives are an assumed speed and terrain, or a warning in the report.
+- **Should a plan look at today's date?** It doesn't, so that past and future plans can be rerun.
+  Last year's route file still clears a vehicle that has stood since, and is overdue today. A job
+  that's logged ahead of its day counts as done. The alternative is for the command to refuse both.
 - **Is a task that lands exactly on its limit overdue?** No. It's *due* at its limit and *overdue*
   past it, so a route that uses up an interval exactly is cleared.
 - **What of a task that the logbook never shows as done?** Nothing is known about it, so it has to
@@ -14,6 +25,9 @@ SPEC.md is a short brief, so each of these is a guess that the foreman should co
   crossing adds a fixed distance. Terrain never changes a limit in days.
 - **When is a major service due?** When the first of its own tasks is. An oil change that falls due
   makes the minor service due, and not the major one that includes it.
+- **Does a task that isn't mandatory count toward its service's standing?** Yes. If it has no
+  record, the service shows NO RECORD and no date, even when a mandatory task in the rows below is
+  overdue. The alternative is to go by the mandatory tasks alone. Clearance is the same either way.
 - **Should a limit in km or hours be turned into a future date?** Only along a planned route.
   Without one there's nothing to go on, so the report gives the km and hours that are left.
 
@@ -33,8 +47,10 @@ SPEC.md is a short brief, so each of these is a guess that the foreman should co
   above it is refused, and so is a report or a departure that's dated before the last entry.
 - Between two readings, the distance is the greater of what the odometer shows and what the trips
   add up to. So trips on a dead odometer still count.
-- Km that the odometer shows and no trip explains count as good road with no engine hours, on the
-  day of the reading. To keep them off a task that's about to be done, log a reading before the job.
+- Km that the odometer shows and no trip explains count on the day of the reading. To keep them off
+  a task that's about to be done, log a reading before the job. Log one too when a dead odometer is
+  mended, or the trips that it missed will hide as many unlogged km.
+- A trip that's logged twice, or after the reading that covers it, counts twice.
 - A reading below the last one is refused. Log an odometer that rolls over as replaced.
 - If a task is both done and left undone in one job, it's left undone. Leaving undone something
   that isn't in the job is refused, and so is a name that isn't in the schedule.
@@ -42,6 +58,7 @@ SPEC.md is a short brief, so each of these is a guess that the foreman should co
   of its days, so the vehicle is only cleared by planning again once the job is logged.
 - Names match exactly, and no two services or tasks share one. They can't be blank or have control
   characters.
+- A task can't drop one of its service's limits. A limit that's `null` is the same as one left out.
 - A schedule is refused if it has no services, a service with no tasks of its own, a task with no
   limit, or a wear factor with no limit in km or hours to count against (km, for crossings).
 - Limits are whole numbers from 1 to 10,000,000. Distances, hours and readings are 0 to 10,000,000

@@ -39,6 +39,10 @@ a `name`, and may have:
 - `wear`, with factors for `dust` and `corrugation`, and the `crossing_km` that a river crossing adds
 - `"mandatory": false`, so that it's advised but never holds the vehicle back
 
+Old jobs are read against the schedule as it is now. So when you add a task to a service, or make a
+service include another, put it in `left_undone` of the earlier jobs that would now cover it.
+Otherwise it counts as done in them.
+
 **A logbook** has the `vehicle`, its first `odometer` reading, and `entries` in order of `date`:
 
 | `type` | Fields |
@@ -80,11 +84,12 @@ answers:
   An entry is refused only, and always, if it's out of order, has a name that's unknown or was left
   undone outside its job, runs the odometer backward, or makes a total too large to count. A refused
   entry changes nothing.
-- **Jobs.** A job resets the tasks that it names, or that are inside the services that it names,
-  except those left undone. It changes no other task, and nothing but a job takes wear off a task.
+- **Jobs.** A job resets the tasks that it names, or that today's schedule puts inside the services
+  that it names, except those left undone. It changes no other task, and nothing but a job takes
+  wear off a task.
 - **Odometers.** No entry lowers the vehicle's distance, no trip is lost from it, and what a new
   odometer shows makes no difference to it. Km that only an odometer shows count exactly once, as
-  good road, against every task that has a record.
+  good road with no engine hours, against every task that has a record.
 - **Due dates.** A task is due once any of its limits is reached, and overdue once any is passed.
   Its due date is the day that its days run out, or that of the entry which took it to a limit in km
   or hours, whichever is first. The km, hours and days that are left are exact.
