@@ -3,6 +3,7 @@
 pub module
 
 import json { Json }
+import time { Date }
 import ./task { Limits, Task }
 import ./wear { Factors }
 
@@ -23,6 +24,7 @@ pub data Item {
   limits: Limits = Limits {},
   factors: Factors = Factors {},
   is_mandatory: Bool = true,
+  since: Date? = none,  // the first day on which a service covers it
 }
 
 pub Service is Json { limits as "every" }
@@ -122,6 +124,7 @@ pub spec fn as_written(item: Item, service: Service) -> Task {
     },
     factors: item.factors,
     is_mandatory: item.is_mandatory,
+    since: item.since,
   }
 }
 
@@ -244,6 +247,7 @@ fn task_for(item: Item, service: Service) -> Task {
     limits,
     factors: item.factors,
     is_mandatory: item.is_mandatory,
+    since: item.since,
   }
 }
 

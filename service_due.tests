@@ -96,6 +96,33 @@ test "a limit or a factor is accepted up to its largest, and no further" {
   expect with_task("1", each("1000.01", "1.001")) fails json.Error { .. }
 }
 
+fn with_since(since: Str) -> Schedule {
+  task = `{"name": "oil", "since": ` + since + "}"
+  read_schedule(`{"services": [{"name": "minor", "every": {"km": 1}, "tasks": [` + task + "]}]}")
+}
+
+test "a task's since is a date, or null for none" {
+  expect with_since(`"2027-01-07"`).tasks[0].since == day(7)
+  expect with_since("null").tasks[0].since is none
+  expect read_schedule(example_schedule).tasks.all(task => task.since is none)
+}
+
+test "any other since is refused by name" {
+  since = each(
+    `"2027-02-30"`,
+    `"2027-1-7"`,
+    `"2027-01-07T00:00:00Z"`,
+    `""`,
+    "20270107",
+    "0",
+    "false",
+    "[]",
+    `{"year": 2027, "month": 1, "day": 7}`,
+  )
+
+  expect with_since(since) fails json.Error { path: "services[0].tasks[0].since", .. }
+}
+
 test "a route needs legs, in order from its departure" {
   dates: List<Text> = each([], ["2027-01-04"], ["2027-01-09", "2027-01-08"])
   legs = dates.map(date => `{"km": 1, "hours": 1, "date": "` + date + `"}`).join(",")

@@ -16,6 +16,7 @@ pub data Task {
   limits: Limits,
   factors: Factors = Factors {},
   is_mandatory: Bool = true,
+  since: Date? = none,  // the first day on which a service covers it, or none if one always has
 }
 
 // What has happened since a task was last done.
