@@ -1,4 +1,6 @@
 import ./helpers { day, drive, flood, job, nearly_full, serviced, small_schedule }
+import ./schedule { Item, Service }
+import ./task { Limits }
 
 // The whole km of wear on oil, filter, coolant and seats.
 fn Vehicle.worn_km(self) -> List<Int?> {
@@ -32,6 +34,26 @@ test "a task has no record until it's first done" {
   vehicle.record(job(0, ["oil"]))
   vehicle.record(:trip(drive(1, 100)))
   expect vehicle.worn_km() == [100, none, none, none]
+}
+
+// The day that this job gives to a winch, which the refit has covered since day 10.
+fn winch_done_by(entry: Entry) -> Date? {
+  winch = Item { name: "winch", since: day(10) }
+  refit = Service { name: "refit", limits: Limits { days: 365 }, tasks: [winch] }
+  var vehicle = Vehicle.new(Schedule.new([refit]), 0)
+  vehicle.record(entry)
+  vehicle.progress[0]?.done_on
+}
+
+test "before a task's since, only its own name does it" {
+  expect winch_done_by(job(9, ["refit"])) is none
+  expect winch_done_by(job(10, ["refit"])) == day(10)
+  expect winch_done_by(job(9, each(["winch"], ["refit", "winch"]))) == day(9)
+}
+
+test "a task or its service can be left undone on either side of its since" {
+  done: List<Text> = each(["refit"], ["refit", "winch"])
+  expect winch_done_by(job(each(9, 10), done, each(["winch"], ["refit"]))) is none
 }
 
 test "entries on one day count in the order that they're given" {

@@ -114,6 +114,79 @@ test "bad input is refused with the file and the reason" with scenarios {
   })
 }
 
+// Runs a command on these services and entries, and a route of three weeks.
+fn run_with(services: Str, entries: Str, command: Str) -> CommandResult {
+  leg = `{"date": "2027-01-30", "place": "Arusha", "km": 1650, "hours": 90}`
+  write_file("schedule", `{"services": [` + services + "]}")
+  write_file("logbook", `{"vehicle": "T 412 DKS", "odometer": 1000, "entries": [` + entries + "]}")
+  write_file("route", `{"departs": "2027-01-09", "legs": [` + leg + "]}")
+  run_command(command)
+}
+
+const plan_command = "plan schedule logbook route"
+const status_command = "status schedule logbook --on 2027-01-07"
+
+fn minor_and_major(minor_tasks: Str, major_tasks: Str) -> Text {
+  minor = `{"name": "minor", "every": {"days": 180}, "tasks": [`
+  major = `{"name": "major", "every": {"days": 365}, "includes": ["minor"], "tasks": [`
+  minor + minor_tasks + "]}, " + major + major_tasks + "]}"
+}
+
+test "a task that was added after a service's last job has to be done" with scenarios {
+  services = minor_and_major(
+    `{"name": "engine oil"}`,
+    `{"name": "brake fluid"}, {"name": "wheel bearings", "since": "2027-01-07"}`,
+  )
+
+  job = `{"type": "job", "date": "2026-12-01", "done": ["major"]}`
+  expected = """
+    T 412 DKS, 2027-01-09 to 2027-01-30, 1,650 km
+    NOT CLEARED until the required work is done and logged
+
+    Required before departure:
+      wheel bearings  major  no record of it being done
+
+    """
+
+  with_examples(() => {
+    expect run_with(services, job, plan_command) == CommandResult { exit_code: 1, stdout: expected }
+
+    ran = run_with(services.replace("2027-01-07", "2027-02-30"), job, status_command)
+    expect ran.exit_code == 2 and ran.stdout.is_empty() and ran.stderr.contains("since")
+  })
+}
+
+test "a job does a task by its service from its since on, and by name on any day" with scenarios {
+  services = minor_and_major(
+    `{"name": "engine oil"}, {"name": "fan belt", "since": "2026-12-01"},`
+      + `{"name": "fuel filter", "since": "2026-12-02"}`,
+    `{"name": "brake fluid"}, {"name": "wheel bearings", "since": "2027-01-07"},`
+      + `{"name": "winch", "since": "2027-01-07"}`,
+  )
+
+  jobs = `{"type": "job", "date": "2026-06-15", "done": ["winch"]},`
+    + `{"type": "job", "date": "2026-11-01", "done": ["wheel bearings"]},`
+    + `{"type": "job", "date": "2026-12-01", "done": ["major"], "left_undone": ["winch"]}`
+  expected = """
+    T 412 DKS on 2027-01-07, with 1,000 km in all
+
+                      standing   due on      last done   km left  hours left  days left
+    minor             NO RECORD  -
+      engine oil      ok         2027-05-30  2026-12-01        -           -        143
+      fan belt        ok         2027-05-30  2026-12-01        -           -        143
+      fuel filter     NO RECORD  -           -                 -           -          -
+    major             ok         2027-06-15
+      brake fluid     ok         2027-12-01  2026-12-01        -           -        328
+      wheel bearings  ok         2027-11-01  2026-11-01        -           -        298
+      winch           ok         2027-06-15  2026-06-15        -           -        159
+
+    """
+
+  with_examples(() => {
+    expect run_with(services, jobs, status_command) == CommandResult { stdout: expected }
+  })
+}
+
 test "a damaged file gets a report or a refusal, and never a crash" (
   is_schedule: Bool,
   position: u16,
