@@ -12,6 +12,7 @@ import ./wear { Factors, Hundredths, Trip }
 
 type Few = Int where 0 <= it <= 3
 type Limit = Int where 1 <= it <= 24
+type Day = Int where 0 <= it <= 12
 
 // The model's own copy of the nesting that `schedule_for` declares. The tasks come first.
 table Part | tasks: List<Int> {
@@ -37,6 +38,7 @@ data Rule {
   corrugation: Few,
   crossing_km: Few,
   is_mandatory: Bool,
+  since: Day?,
 }
 
 // What the foreman writes: each service's limits, and each task with any limits of its own.
@@ -101,10 +103,16 @@ data Expected {
   left: [Int?; 3] = [none, none, none],  // of the km, the hours and the days
 }
 
+// Whether the last of these steps is a job that does the task.
+fn ends_by_doing(rule: Rule, task: Int, steps: [Step]) -> Bool {
+  :job(part, undone) = steps[steps.size - 1].action else return false
+  if undone?.tasks.has(task) == true { return false }
+  part == Part.all[task] or (part.tasks.has(task) and day_of(steps) >= (rule.since else 0))
+}
+
 fn expected(rule: Rule, task: Int, steps: [Step], today: Int) -> Expected {
-  last_job = steps.find_last_where(step => {
-    step.action is :job(part, undone) and part.tasks.has(task) and undone?.tasks.has(task) != true
-  }) else return Expected { standing: :no_record }
+  jobs = indexes(steps.size).filter(i => ends_by_doing(rule, task, steps[..i + 1]))
+  last_job = jobs.last() else return Expected { standing: :no_record }
 
   done = day_of(steps[..last_job + 1])
   var km = 0, hours = 0, due_days = List<Int>()
@@ -165,6 +173,7 @@ fn item_for(rule: Rule, task: Int) -> Item {
     limits: limits_for(rule.limits),
     factors,
     is_mandatory: rule.is_mandatory,
+    since: rule.since.map(number => day(number)),
   }
 }
 
@@ -222,11 +231,13 @@ fn replayed(written: Written, steps: [Step]) -> Vehicle {
   vehicle
 }
 
-// Most short histories leave a task with no record, so each is also tried after a full service.
-const full_service = Step { days_later: 0, action: :job(:major, none) }
+fn job_for(part: Part) -> Step { Step { days_later: 0, action: :job(part, none) } }
 
+// Most short histories leave a task with no record, so each is also tried after a full service, and
+// after a job for each task by its name.
 fn each_start(history: [Step]) -> List<Step> {
-  if each(true, false) { [full_service] + history } else { copy history }
+  parts: List<Part> = each([], [:major], copy Part.all[..task_count])
+  parts.map(part => job_for(part)) + history
 }
 
 test "the status matches the model's" (drawn: Written, history: List<Step>, days_later: Few) {
@@ -279,7 +290,7 @@ test "the plan matches the model's, and its work is enough" (
 
   failing = indexes(task_count).filter(i => not lasts(rules[i], i, steps, legs))
   required = failing.filter(i => rules[i].is_mandatory)
-  is_hopeless = required.any(i => not lasts(rules[i], i, steps + [full_service], legs))
+  is_hopeless = required.any(i => not lasts(rules[i], i, steps + [job_for(Part.all[i])], legs))
   verdict: Verdict = if is_hopeless {
     :route_too_long
   } else if required.is_empty() {

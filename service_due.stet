@@ -57,10 +57,14 @@ pub fn Logbook.replay(self, take schedule: Schedule) -> Vehicle fails BadEntry {
     result.odometer.distance.units >= @odometer.units + trip_km(@entries)
   }
 
+  // No task is done before its `since`, unless a job on that day names the task itself.
+  claim if succeeds { has_no_false_record(result, @entries) }
+
   var vehicle = Vehicle.new(schedule, @odometer)
   for index, entry in @entries {
     invariant identical(after_entries(start, @entries[..index]), some(vehicle))
     invariant vehicle.odometer.distance.units >= @odometer.units + trip_km(@entries[..index])
+    invariant has_no_false_record(vehicle, @entries)
 
     vehicle.record(entry) catch problem { fail BadEntry { index, problem } }
   }
@@ -78,6 +82,16 @@ spec fn after_entries(start: Vehicle, entries: [Entry]) -> Vehicle? {
 fn after_entry(take vehicle: Vehicle, entry: Entry) -> Vehicle? {
   vehicle.record(entry) catch _ { return none }
   vehicle
+}
+
+spec fn has_no_false_record(vehicle: Vehicle, entries: [Entry]) -> Bool {
+  every i, task in vehicle.schedule.tasks {
+    if vehicle.progress[i] is some(progress) and task.since is some(since) {
+      progress.done_on >= since or any entry in entries {
+        entry is :job(job) and job.date == progress.done_on and job.done.has(task.name)
+      }
+    }
+  }
 }
 
 spec fn trip_km(entries: [Entry]) -> Int {

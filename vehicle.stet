@@ -6,7 +6,7 @@ import json { Json }
 import time { Date }
 import ./odometer { Odometer }
 import ./schedule { Schedule }
-import ./task { Progress, TooMuchWear, wears_out }
+import ./task { Progress, Task, TooMuchWear, wears_out }
 import ./wear { Amount, Trip }
 
 pub type Entry = trip(Trip) | job(Job) | reading(Reading) | odometer_replaced(Replacement)
@@ -100,8 +100,7 @@ pub fn Vehicle.record(edit self, entry: Entry) fails Problem {
   // A job resets the tasks that it completed, and leaves the others just as they were.
   claim if succeeds and entry is :job(job) {
     every i, task in @schedule.tasks {
-      if @schedule.expand(job.done).has(task.name)
-          and not @schedule.expand(job.left_undone).has(task.name) {
+      if completes(job, task, @schedule) {
         @progress[i] == Progress { done_on: job.date }
       } else {
         @progress[i] == (old @progress)[i]
@@ -187,6 +186,14 @@ spec fn Vehicle.makes_sense(self, entry: Entry) -> Bool {
     :reading(reading) => reading.odometer >= @odometer.reading
     :odometer_replaced(replacement) => replacement.old_reading >= @odometer.reading
   }
+}
+
+// A job does the tasks that it names. From a task's `since` on, naming a service that holds it is
+// enough. What was left undone wins over both.
+spec fn completes(job: Job, task: Task, schedule: Schedule) -> Bool {
+  if schedule.expand(job.left_undone).has(task.name) { return false }
+  if task.since is some(since) and job.date < since { return job.done.has(task.name) }
+  schedule.expand(job.done).has(task.name)
 }
 
 // Every name is in the schedule, and all that was left undone is part of the job.
