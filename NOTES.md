@@ -2,12 +2,8 @@
 
 ## Open questions
 SPEC.md is a short brief, so each of these is a guess that the foreman should confirm. The first
-three can clear a vehicle that shouldn't leave.
+two can clear a vehicle that shouldn't leave.
 
-- **Does an old job cover a task that was added to its service later?** Yes, since the whole logbook
-  is replayed against today's schedule. Add "wheel bearings" to the major service, and they show as
-  done at the last major, though nobody touched them. The alternative is a date on each task, before
-  which its service doesn't cover it.
 - **How should km that no trip explains count?** As good road with no engine hours. So a task whose
   only limit is 250 hours is still cleared after 40,000 km that only the odometer shows, and dust on
   those km is missed. The alternatives are an assumed speed and terrain, or a warning in the report.
@@ -41,6 +37,8 @@ three can clear a vehicle that shouldn't leave.
    the route is too long.
 6. Rough terrain never counts for less than good road.
 7. An entry that makes no sense is refused, and changes nothing.
+8. A task is never shown as done by a job dated before its `since`, unless that job names the task
+   itself.
 
 ## Other rules
 - Entries on the same day count in the order that they're written. One that's dated before the entry
@@ -53,7 +51,11 @@ three can clear a vehicle that shouldn't leave.
 - A trip that's logged twice, or after the reading that covers it, counts twice.
 - A reading below the last one is refused. Log an odometer that rolls over as replaced.
 - If a task is both done and left undone in one job, it's left undone. Leaving undone something
-  that isn't in the job is refused, and so is a name that isn't in the schedule.
+  that isn't in the job is refused, and so is a name that isn't in the schedule. A task
+  can be left undone in a job for its service even before its `since`.
+- Before a task's `since`, no service does it, not even one that it was moved from. To keep a moved
+  task's record, name it in `done` of the last job that did it.
+- A `since` of `null` is the same as none. Anything else that isn't a date is refused.
 - A plan takes the work to be done on the day of departure. Work that's done earlier has used some
   of its days, so the vehicle is only cleared by planning again once the job is logged.
 - Names match exactly, and no two services or tasks share one. They can't be blank or have control

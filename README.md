@@ -38,10 +38,14 @@ a `name`, and may have:
 - `every`, to add to its service's limits or replace some of them
 - `wear`, with factors for `dust` and `corrugation`, and the `crossing_km` that a river crossing adds
 - `"mandatory": false`, so that it's advised but never holds the vehicle back
+- `since`, the first day on which a service covers it, such as `"2027-01-07"`. A job before that day
+  only does the task if it names the task itself. It's reported, and counts for clearance, on every
+  day, even an earlier one
 
-Old jobs are read against the schedule as it is now. So when you add a task to a service, or make a
-service include another, put it in `left_undone` of the earlier jobs that would now cover it.
-Otherwise it counts as done in them.
+Old jobs are read against the schedule as it is now, and the program can't see a change that it
+isn't told of. So give a task a `since` when you add it, or move it to another service. When you
+make a service include another, put that one in `left_undone` of the earlier jobs that would now
+cover it. Otherwise the work counts as done in them.
 
 **A logbook** has the `vehicle`, its first `odometer` reading, and `entries` in order of `date`:
 
@@ -76,17 +80,18 @@ test/library.sh has a whole program.
 These are proved for all input, from the values that the files were read into up to the library's
 answers:
 - **The schedule.** Its tasks are just those that the foreman wrote, with their own factors, whether
-  they're mandatory, and their own limits or else their service's. A schedule is accepted if and
-  only if it meets the rules in NOTES.md and each service includes only earlier ones.
+  they're mandatory, their `since`, and their own limits or else their service's. A schedule is
+  accepted if and only if it meets the rules in NOTES.md and each service includes only earlier ones.
 - **Terrain.** Dust, corrugation and crossings add exactly the wear that NOTES.md gives. Rough
   terrain never counts for less than good road, or for less than the factor that was set for it.
 - **Replay.** Every entry is recorded, once and in order, or else the first that's refused is named.
   An entry is refused only, and always, if it's out of order, has a name that's unknown or was left
   undone outside its job, runs the odometer backward, or makes a total too large to count. A refused
   entry changes nothing.
-- **Jobs.** A job resets the tasks that it names, or that today's schedule puts inside the services
-  that it names, except those left undone. It changes no other task, and nothing but a job takes
-  wear off a task.
+- **Jobs.** A job resets the tasks that it names, and from their `since` on, those that today's
+  schedule puts inside the services that it names, except those left undone. It changes no other
+  task, and nothing but a job takes wear off a task. No task is shown as done before its `since`,
+  unless a job on the day that's shown names the task itself.
 - **Odometers.** No entry lowers the vehicle's distance, no trip is lost from it, and what a new
   odometer shows makes no difference to it. Km that only an odometer shows count exactly once, as
   good road with no engine hours, against every task that has a record.
@@ -100,8 +105,9 @@ answers:
   be overdue at the end of any leg. The plan lists just the tasks that fail that test, mandatory or
   not, each with the right reason and leg. If a cleared vehicle's legs are then logged as they were
   planned, no mandatory task is shown as overdue on the day that any of them ends.
-- **The work is enough.** If the required work is logged on the day of departure, with or without
-  more, that job is accepted and the vehicle is cleared, unless the route was called too long.
+- **The work is enough.** If the required work is logged by its tasks' names on the day of
+  departure, with or without more, that job is accepted and the vehicle is cleared, unless the route
+  was called too long.
 - **Answers.** Any day from the last entry on gets a status, and any route that leaves then gets a
   plan. That, and the rule about the work, hold while each task's wear to the end of the route is
   under 900 trillion km and hours. Checking a schedule, replaying, status and plan never panic.

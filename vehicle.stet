@@ -290,8 +290,8 @@ fn Vehicle.complete(edit self, job: Job) {
   @latest = job.date
   undone = @schedule.expand(job.left_undone)
   for i, task in @schedule.tasks {
-    if begun.has(task.name) and not undone.has(task.name) {
-      @progress[i] = Progress { done_on: job.date }
-    }
+    is_too_early = task.since is some(since) and job.date < since
+    is_begun = if is_too_early { job.done.has(task.name) } else { begun.has(task.name) }
+    if is_begun and not undone.has(task.name) { @progress[i] = Progress { done_on: job.date } }
   }
 }
