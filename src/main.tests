@@ -187,6 +187,52 @@ test "a job does a task by its service from its since on, and by name on any day
   })
 }
 
+const engine = `{"name": "engine", "every": {"hours": 250},`
+  + `"tasks": [{"name": "engine oil", "wear": {"dust": 2}}]}`
+
+const oil_change = `{"type": "job", "date": "2026-01-10", "done": ["engine"]},`
+
+test "km that no trip explains use up engine hours" with scenarios {
+  reading = `{"type": "reading", "date": "2027-01-05", "odometer": 41000}`
+  heading = "T 412 DKS, 2027-01-09 to 2027-01-30, 1,650 km\n"
+  required = """
+    NOT CLEARED until the required work is done and logged
+
+    Required before departure:
+      engine oil  engine  overdue at departure
+
+    """
+
+  with_examples(() => {
+    expect run_with(engine, oil_change + reading, plan_command)
+      == CommandResult { exit_code: 1, stdout: heading + required }
+
+    // 4,000 km are 160 hours, which leaves just the 90 that the route needs.
+    expect run_with(engine, oil_change + reading.replace("41000", "5000"), plan_command)
+      == CommandResult { stdout: heading + "CLEARED\n" }
+  })
+}
+
+test "those hours aren't rounded, and set the due date, across a new odometer" with scenarios {
+  entries = oil_change
+    + `{"type": "trip", "date": "2026-03-01", "km": 1000, "hours": 25, "dusty": true},`
+    + `{"type": "reading", "date": "2026-06-01", "odometer": 4500},`
+    + `{"type": "odometer_replaced", "date": "2026-09-01", "old_reading": 7000, "new_reading": 0},`
+    + `{"type": "reading", "date": "2027-01-05", "odometer": 0.01}`
+  expected = """
+    T 412 DKS on 2027-01-07, with 7,000.01 km in all
+
+                  standing  due on      last done   km left  hours left  days left
+    engine        OVERDUE   2026-09-01
+      engine oil  OVERDUE   2026-09-01  2026-01-10        -     -0.0004          -
+
+    """
+
+  with_examples(() => {
+    expect run_with(engine, entries, status_command) == CommandResult { stdout: expected }
+  })
+}
+
 test "a damaged file gets a report or a refusal, and never a crash" (
   is_schedule: Bool,
   position: u16,
