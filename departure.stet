@@ -8,7 +8,7 @@ import json { Json }
 import time { Date }
 import ./status
 import ./task { Progress, Task, TooMuchWear, exceeds }
-import ./vehicle { Job, Problem, Vehicle }
+import ./vehicle { Entry, Job, Problem, Vehicle }
 import ./wear { Trip, Wear }
 
 // The last leg ends back at the workshop.

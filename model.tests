@@ -71,8 +71,10 @@ fn Written.mended(self) -> Written {
 
 data Drive { km: Few, hours: Few, dusty: Bool, corrugated: Bool, crossings: Few }
 
-// An odometer's step holds how far it has turned since it was last read or fitted.
-type Action = drive(Drive) | job(Part, left_undone: Part?) | read(Few) | swap(Few, shows: u8)
+// How far an odometer has turned since it was last read or fitted: a few km, or about an hour's.
+type Turned = Int where 0 <= it <= 28 and it % 25 <= 3
+
+type Action = drive(Drive) | job(Part, left_undone: Part?) | read(Turned) | swap(Turned, shows: u8)
 data Step { days_later: Few, action: Action }
 
 fn indexes(count: Size) -> List<Int> { List.filled_by(count, i => i) }
@@ -100,7 +102,7 @@ data Expected {
   standing: Standing,
   done_on: Date? = none,
   due_on: Date? = none,
-  left: [Int?; 3] = [none, none, none],  // of the km, the hours and the days
+  left: [Int?; 3] = [none, none, none],  // ten-thousandths of km and hours, and whole days
 }
 
 // Whether the last of these steps is a job that does the task.
@@ -115,7 +117,9 @@ fn expected(rule: Rule, task: Int, steps: [Step], today: Int) -> Expected {
   last_job = jobs.last() else return Expected { standing: :no_record }
 
   done = day_of(steps[..last_job + 1])
-  var km = 0, hours = 0, due_days = List<Int>()
+
+  // The engine's time is counted in 25ths of an hour, so a km that no trip explains is one tick.
+  var km = 0, ticks = 0, due_days = List<Int>()
   if rule.limits.days is some(days) { due_days.push(done + days) }
   for end in last_job + 2..=steps.size {
     km += km_added(steps[..end])
@@ -123,18 +127,20 @@ fn expected(rule: Rule, task: Int, steps: [Step], today: Int) -> Expected {
       extra = (if drive.dusty { rule.dust } else { 0 })
         + if drive.corrugated { rule.corrugation } else { 0 }
       km += drive.km * extra + drive.crossings * rule.crossing_km
-      hours += drive.hours * (1 + extra)
+      ticks += 25 * drive.hours * (1 + extra)
+    } else {
+      ticks += km_added(steps[..end])
     }
 
     if (rule.limits.km is some(km_limit) and km >= km_limit)
-        or (rule.limits.hours is some(limit) and hours >= limit) {
+        or (rule.limits.hours is some(limit) and ticks >= 25 * limit) {
       due_days.push(day_of(steps[..end]))
     }
   }
 
   left = [
-    rule.limits.km.map(limit => limit - km),
-    rule.limits.hours.map(limit => limit - hours),
+    rule.limits.km.map(limit => (limit - km) * 10_000),
+    rule.limits.hours.map(limit => (25 * limit - ticks) * 400),
     rule.limits.days.map(limit => done + limit - today),
   ]
 
@@ -187,12 +193,7 @@ fn schedule_for(written: Written) -> Schedule {
 }
 
 fn reported(line: TaskStatus) -> Expected {
-  left = [
-    line.margin?.km.map(km => km.to_int(:down)),
-    line.margin?.hours.map(hours => hours.to_int(:down)),
-    line.margin?.days,
-  ]
-
+  left = [line.margin?.km?.units, line.margin?.hours?.units, line.margin?.days]
   Expected { standing: line.standing, done_on: line.done_on, due_on: line.due_on, left }
 }
 

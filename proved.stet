@@ -1,5 +1,5 @@
-// Rules that take several calls to state. Each function makes the real calls, and returns whether
-// its rule held. They're only here to be proved.
+// Rules that take several calls to state. Each function makes the real calls, and claims what comes
+// of them. They're only here to be proved.
 
 part of departure
 
@@ -110,4 +110,39 @@ spec fn has_driven(task: Task, start: Progress, legs: [Trip], now: Progress) -> 
       == start.wear.km.units + legs.sum(trip => task.factors.wear_from(trip).km.units)
     and now.wear.hours.units
       == start.wear.hours.units + legs.sum(trip => task.factors.wear_from(trip).hours.units)
+}
+
+// Between jobs, each task gains the hours of the trips, and one more for each 25 km that the
+// vehicle gains beyond them, however the readings fall and whichever odometers are fitted.
+internal fn after_driving(take vehicle: Vehicle, entries: [Entry]) -> Vehicle {
+  proved require every entry in entries { entry is not :job(_) }
+
+  claim if succeeds { has_gained_hours(old vehicle, entries, result) }
+
+  spec before = vehicle
+  for at, entry in entries {
+    invariant has_gained_hours(before, entries[..at], vehicle)
+
+    vehicle.record(entry)
+  }
+
+  vehicle
+}
+
+spec fn has_gained_hours(before: Vehicle, entries: [Entry], after: Vehicle) -> Bool {
+  trip_km = entries.sum(entry => if entry is :trip(trip) { trip.km.units } else { 0 })
+  other_km = after.odometer.distance.units - before.odometer.distance.units - trip_km
+  identical(after.schedule, before.schedule) and every i, task in before.schedule.tasks {
+    if before.progress[i] is some(was) {
+      after.progress[i] is some(now)
+        and 25 * (now.wear.hours.units - was.wear.hours.units - trip_hours(task, entries))
+          == 100 * other_km
+    }
+  }
+}
+
+spec fn trip_hours(task: Task, entries: [Entry]) -> Int {
+  entries.sum(entry => {
+    if entry is :trip(trip) { task.factors.wear_from(trip).hours.units } else { 0 }
+  })
 }

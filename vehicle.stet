@@ -144,12 +144,12 @@ pub fn Vehicle.record(edit self, entry: Entry) fails Problem {
     }
   }
 
-  // The km that only an odometer shows count once, as good road with no engine hours.
+  // The km that only an odometer shows count once, as good road, with an engine hour for each 25.
   claim if succeeds and entry is :reading(_) | :odometer_replaced(_) {
     every i in 0..@progress.size {
       if @progress[i] is some(now) and (old @progress)[i] is some(was) {
         now.wear.km.units == was.wear.km.units + 100 * km_added(before, entry)
-          and now.wear.hours == was.wear.hours
+          and 25 * (now.wear.hours.units - was.wear.hours.units) == 100 * km_added(before, entry)
       }
     }
   }
@@ -211,7 +211,7 @@ spec fn Vehicle.has_room_for(self, entry: Entry) -> Bool {
           added = task.factors.wear_from(trip)
           progress.wear.has_room_for(added.km.units, added.hours.units)
         } else {
-          progress.wear.has_room_for(100 * km, 0)
+          progress.wear.has_room_for(100 * km, 100 * km / 25)
         }
       }
     }
