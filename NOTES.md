@@ -2,11 +2,8 @@
 
 ## Open questions
 SPEC.md is a short brief, so each of these is a guess that the foreman should confirm. The first
-two can clear a vehicle that shouldn't leave.
+can clear a vehicle that shouldn't leave.
 
-- **How should km that no trip explains count?** As good road with no engine hours. So a task whose
-  only limit is 250 hours is still cleared after 40,000 km that only the odometer shows, and dust on
-  those km is missed. The alternatives are an assumed speed and terrain, or a warning in the report.
 - **Should a plan look at today's date?** It doesn't, so that past and future plans can be rerun.
   Last year's route file still clears a vehicle that has stood since, and is overdue today. A job
   that's logged ahead of its day counts as done. The alternative is for the command to refuse both.
@@ -39,15 +36,17 @@ two can clear a vehicle that shouldn't leave.
 7. An entry that makes no sense is refused, and changes nothing.
 8. A task is never shown as done by a job dated before its `since`, unless that job names the task
    itself.
+9. Every km that only an odometer shows adds its engine hours exactly once, to every task that has a
+   record.
 
 ## Other rules
 - Entries on the same day count in the order that they're written. One that's dated before the entry
   above it is refused, and so is a report or a departure that's dated before the last entry.
 - Between two readings, the distance is the greater of what the odometer shows and what the trips
   add up to. So trips on a dead odometer still count.
-- Km that the odometer shows and no trip explains count on the day of the reading. To keep them off
-  a task that's about to be done, log a reading before the job. Log one too when a dead odometer is
-  mended, or the trips that it missed will hide as many unlogged km.
+- Km that the odometer shows and no trip explains count on the day of the reading, and so do their
+  hours. To keep them off a task that's about to be done, log a reading before the job. Log one too
+  when a dead odometer is mended, or the trips that it missed will hide as many unlogged km.
 - A trip that's logged twice, or after the reading that covers it, counts twice.
 - A reading below the last one is refused. Log an odometer that rolls over as replaced.
 - If a task is both done and left undone in one job, it's left undone. Leaving undone something

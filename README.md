@@ -56,6 +56,10 @@ cover it. Otherwise the work counts as done in them.
 | `reading` | `odometer`. Log it after the trips that it covers |
 | `odometer_replaced` | `old_reading` and `new_reading` |
 
+Km that a reading or an `old_reading` shows, and no trip explains, count on that entry's day as good
+road, with one engine hour for each 25 km. That's a guess, and any dust, corrugation and crossings on
+those km are still missed, so log the trips. Trips and legs keep the hours that they give, even 0.
+
 **A route** has the day that it `departs`, and `legs` with a trip's fields, ending at the workshop.
 
 ## The library
@@ -94,7 +98,7 @@ answers:
   unless a job on the day that's shown names the task itself.
 - **Odometers.** No entry lowers the vehicle's distance, no trip is lost from it, and what a new
   odometer shows makes no difference to it. Km that only an odometer shows count exactly once, as
-  good road with no engine hours, against every task that has a record.
+  good road with exactly one engine hour for each 25 km, against every task that has a record.
 - **Due dates.** A task is due once any of its limits is reached, and overdue once any is passed.
   Its due date is the day that its days run out, or that of the entry which took it to a limit in km
   or hours, whichever is first. The km, hours and days that are left are exact.

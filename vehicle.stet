@@ -7,7 +7,7 @@ import time { Date }
 import ./odometer { Odometer }
 import ./schedule { Schedule }
 import ./task { Progress, Task, TooMuchWear, wears_out }
-import ./wear { Amount, Trip }
+import ./wear { Amount, Trip, Wear }
 
 pub type Entry = trip(Trip) | job(Job) | reading(Reading) | odometer_replaced(Replacement)
 
@@ -169,7 +169,7 @@ pub fn Vehicle.record(edit self, entry: Entry) fails Problem {
 
   @check_not_past(entry.date())
   match entry {
-    :trip(trip) => @drive(trip)
+    :trip(trip) => @drive(trip.date, trip.km, task => task.factors.wear_from(trip))
     :job(job) => @complete(job)
     :reading(reading) => @read_odometer(reading.date, reading.odometer)
     :odometer_replaced(replacement) => {
@@ -248,27 +248,29 @@ pub fn Vehicle.check_not_past(self, date: Date) fails Problem {
   if @latest is some(latest) and date < latest { fail Problem.out_of_order(date, latest) }
 }
 
-fn Vehicle.drive(edit self, trip: Trip) {
-  proved require not @is_past(trip.date)
+fn Vehicle.drive(edit self, date: Date, km: Amount, wear_on: pure fn(Task) -> Wear) {
+  proved require not @is_past(date)
 
-  odometer = @odometer.after_trip(trip.km) else fail Problem.too_large
+  odometer = @odometer.after_trip(km) else fail Problem.too_large
   var after = @progress
   for i, task in @schedule.tasks {
     before = @progress[i] else continue
-    after[i] = task.after_trip(before, trip) catch TooMuchWear(_) { fail Problem.too_large }
+    after[i] = task.after_wear(before, wear_on(task), date) catch TooMuchWear(_) {
+      fail Problem.too_large
+    }
   }
 
   @odometer = odometer
   @progress = after
-  @latest = trip.date
+  @latest = date
 }
 
-// Nothing is known of km that nobody logged, so they count as good road with no engine hours.
 fn Vehicle.read_odometer(edit self, date: Date, reading: Amount) {
   proved require not @is_past(date)
 
   if reading < @odometer.reading { fail Problem.ran_backward(reading, @odometer.reading) }
-  @drive(Trip { date, km: @odometer.unlogged(reading), hours: 0 })
+  km = @odometer.unlogged(reading)
+  @drive(date, km, _ => Wear.of_unlogged(km))
   @odometer = @odometer.restarted_at(reading)
 }
 

@@ -104,7 +104,7 @@ test "an odometer can't run backward" {
 test "km that only the odometer shows wear a task out on the day of the reading" {
   entry = each(reading(7, 6000), replaced(7, 6000, 0))
   oil = serviced([:trip(drive(1, 100)), entry, :trip(drive(9, 1))]).progress[0]
-  expect oil?.worn_out_on == day(7) and oil?.wear.hours == 2
+  expect oil?.worn_out_on == day(7) and oil?.wear.hours == 198  // 2 logged, and 4,900 km at 25
 }
 
 test "wear that's too large to count is refused, and changes nothing" {

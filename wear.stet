@@ -79,6 +79,14 @@ spec fn is_at_least(wear: Wear, factor: Factor, trip: Trip) -> Bool {
     and wear.hours.units >= factor.units * trip.hours.units
 }
 
+// In km per hour. It divides 100, so the hours for any Amount of km fit a Worn exactly.
+const assumed_speed = 25
+
+// Nothing is known of km that nobody logged, so they count as good road at an assumed speed.
+pub fn Wear.of_unlogged(km: Amount) -> Wear {
+  Wear { km: Worn.units(100 * km.units), hours: Worn.units(100 * km.units / assumed_speed) }
+}
+
 // Whether these ten-thousandths can be added. There's room for about 900 trillion km or hours.
 pub spec fn Wear.has_room_for(self, km: Int, hours: Int) -> Bool {
   @km.units + km <= Int.max_value() and @hours.units + hours <= Int.max_value()

@@ -28,7 +28,7 @@ test "status lists each service with its tasks" with scenarios {
       grease driveline       OVERDUE   2027-01-15  2026-12-01    1,415           -         -5
       torque suspension      OVERDUE   2027-01-15  2026-12-01    1,800           -         -5
     minor                    ok        2027-05-30
-      engine oil             ok        2027-05-30  2026-12-01    3,815     199.375        130
+      engine oil             ok        2027-05-30  2026-12-01    3,815     196.975        130
       air filter             ok        2027-05-30  2026-12-01    2,690           -        130
     major                    DUE       2027-01-20
       axle oil               DUE       2027-01-20  2026-01-20   11,540           -          0
