@@ -233,6 +233,36 @@ test "those hours aren't rounded, and set the due date, across a new odometer" w
   })
 }
 
+test "an optional task with no record doesn't hide an overdue service" with scenarios {
+  services = `{"name": "minor", "every": {"days": 180}, "tasks": [`
+    + `{"name": "brake fluid"}, {"name": "roof seals", "mandatory": false}]},`
+    + `{"name": "body", "every": {"days": 365}, "tasks": [{"name": "door hinges"},`
+    + `{"name": "canvas", "every": {"days": 90}, "mandatory": false},`
+    + `{"name": "seats", "mandatory": false}]},`
+    + `{"name": "extras", "every": {"days": 365}, "tasks": [`
+    + `{"name": "fridge", "mandatory": false}]}`
+  job = `{"type": "job", "date": "2026-01-10", "done": ["brake fluid", "door hinges", "canvas"]}`
+  expected = """
+    T 412 DKS on 2027-01-07, with 1,000 km in all
+
+                             standing   due on      last done   km left  hours left  days left
+    minor                    OVERDUE    2026-07-09
+      brake fluid            OVERDUE    2026-07-09  2026-01-10        -           -       -182
+      roof seals (optional)  NO RECORD  -           -                 -           -          -
+    body                     OVERDUE    2026-04-10
+      door hinges            ok         2027-01-10  2026-01-10        -           -          3
+      canvas (optional)      OVERDUE    2026-04-10  2026-01-10        -           -       -272
+      seats (optional)       NO RECORD  -           -                 -           -          -
+    extras                   NO RECORD  -
+      fridge (optional)      NO RECORD  -           -                 -           -          -
+
+    """
+
+  with_examples(() => {
+    expect run_with(services, job, status_command) == CommandResult { stdout: expected }
+  })
+}
+
 test "a damaged file gets a report or a refusal, and never a crash" (
   is_schedule: Bool,
   position: u16,
