@@ -153,9 +153,15 @@ fn expected(rule: Rule, task: Int, steps: [Step], today: Int) -> Expected {
   }
 }
 
-// A service's standing and due date, from its own tasks.
-fn expected_of_service(tasks: [Expected]) -> (Standing, Date?) {
-  if tasks.any(task => task.standing is :no_record) { return (:no_record, none) }
+// A service's standing and due date, from its own tasks and their rules.
+fn expected_of_service(own: [Expected], rules: [Rule]) -> (Standing, Date?) {
+  tasks = indexes(own.size)
+    .filter(i => rules[i].is_mandatory or own[i].done_on is not none)
+    .map(i => own[i])
+  if tasks.is_empty() or tasks.any(task => task.standing is :no_record) {
+    return (:no_record, none)
+  }
+
   due_on = tasks.filter_map(task => task.due_on).min()
   if tasks.any(task => task.standing is :overdue) { return (:overdue, due_on) }
   (if tasks.any(task => task.standing is :due) { :due } else { :ok }, due_on)
@@ -254,7 +260,8 @@ test "the status matches the model's" (drawn: Written, history: List<Step>, days
   for i, service in services {
     tasks = own_tasks[i].map(task => expected(written.rule(task), task, steps, today))
     expect service.tasks.map(line => reported(line)) == tasks
-    expect (service.standing, service.due_on) == expected_of_service(tasks)
+    rules = own_tasks[i].map(task => written.rule(task))
+    expect (service.standing, service.due_on) == expected_of_service(tasks, rules)
   }
 }
 

@@ -84,15 +84,24 @@ spec fn severity(standing: Standing) -> Int {
   }
 }
 
-// The service has the worst of its tasks' standings, and the earliest of their dates.
+spec fn counts(status: TaskStatus) -> Bool {
+  status.task.is_mandatory or status.standing is not :no_record
+}
+
+// The service has the worst standing of the tasks that count, and the earliest of their dates. If
+// none counts, it has no record.
 spec fn sums_up_its_tasks(service: ServiceStatus) -> Bool {
-  (any status in service.tasks { status.standing == service.standing })
-    and (every status in service.tasks { severity(status.standing) <= severity(service.standing) })
-    and if service.standing is :no_record {
-      service.due_on is none
+  ServiceStatus { standing, due_on, tasks, .. } = service
+  if not any status in tasks { counts(status) } { return standing is :no_record and due_on is none }
+  (any status in tasks { counts(status) and status.standing == standing })
+    and (every status in tasks {
+      if counts(status) { severity(status.standing) <= severity(standing) }
+    })
+    and if standing is :no_record {
+      due_on is none
     } else {
       every day: Date {
-        is_by(service.due_on, day) == any status in service.tasks { is_by(status.due_on, day) }
+        is_by(due_on, day) == any status in tasks { counts(status) and is_by(status.due_on, day) }
       }
     }
 }
@@ -161,4 +170,18 @@ fn summary(name: Str, tasks: [TaskStatus]) -> ServiceStatus {
 
   if standing is :no_record { due_on = none }
   ServiceStatus { name, standing, due_on, tasks: copy tasks }
+}
+
+// Wherever an optional task with no record is put in a service, the service's row says the same.
+pub proof fn optional_without_record_is_ignored(
+  name: Str,
+  tasks: [TaskStatus],
+  more: [TaskStatus],
+  at: Size,
+) {
+  require tasks.size > 0, at < more.size, tasks == more[..at] + more[at + 1..]
+  require not more[at].task.is_mandatory, more[at].standing is :no_record
+
+  claim summary(name, more).standing == summary(name, tasks).standing
+    and summary(name, more).due_on == summary(name, tasks).due_on
 }
