@@ -18,9 +18,6 @@ can clear a vehicle that shouldn't leave.
   crossing adds a fixed distance. Terrain never changes a limit in days.
 - **When is a major service due?** When the first of its own tasks is. An oil change that falls due
   makes the minor service due, and not the major one that includes it.
-- **Does a task that isn't mandatory count toward its service's standing?** Yes. If it has no
-  record, the service shows NO RECORD and no date, even when a mandatory task in the rows below is
-  overdue. The alternative is to go by the mandatory tasks alone. Clearance is the same either way.
 - **Should a limit in km or hours be turned into a future date?** Only along a planned route.
   Without one there's nothing to go on, so the report gives the km and hours that are left.
 
@@ -38,6 +35,7 @@ can clear a vehicle that shouldn't leave.
    itself.
 9. Every km that only an odometer shows adds its engine hours exactly once, to every task that has a
    record.
+10. An optional task with no record never changes what the row of a service with other tasks says.
 
 ## Other rules
 - Entries on the same day count in the order that they're written. One that's dated before the entry

@@ -103,8 +103,9 @@ answers:
   Its due date is the day that its days run out, or that of the entry which took it to a limit in km
   or hours, whichever is first. The km, hours and days that are left are exact.
 - **Services.** Each is reported with its own tasks, the worst of their standings and the earliest
-  of their dates, or with no date if one has no record. A task or a service that has a record is
-  shown as due or overdue if and only if its due date has come.
+  of their dates, or with no date if a mandatory one has no record. An optional task with no record
+  is left out of both, and if that leaves no task, the service has no record and no date. A task or
+  a service that has a record is shown as due or overdue if and only if its due date has come.
 - **Clearance.** A vehicle is cleared if and only if every mandatory task has a record and wouldn't
   be overdue at the end of any leg. The plan lists just the tasks that fail that test, mandatory or
   not, each with the right reason and leg. If a cleared vehicle's legs are then logged as they were

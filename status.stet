@@ -15,11 +15,12 @@ pub data TaskStatus {
   margin: Margin? = none,
 }
 
-// A service goes by its own tasks. Those that it includes make a smaller service due instead.
+// A service goes by its own tasks, apart from any that are optional and have no record. If that
+// leaves none, it has no record. Those that it includes make a smaller service due instead.
 pub data ServiceStatus {
   name: Text,
-  standing: Standing,  // the worst of its tasks'
-  due_on: Date?,       // the earliest of its tasks', or none if one of them has no record
+  standing: Standing,  // the worst of those tasks'
+  due_on: Date?,       // the earliest of those tasks', or none if the service has no record
   tasks: List<TaskStatus>,
 }
 
@@ -160,9 +161,18 @@ fn summary(name: Str, tasks: [TaskStatus]) -> ServiceStatus {
 
   claim result.name == name and result.tasks == tasks and sums_up_its_tasks(result)
 
+  counted = tasks.filter(status => status.task.is_mandatory or status.standing is not :no_record)
+  if counted.is_empty() {
+    return ServiceStatus { name, standing: :no_record, due_on: none, tasks: copy tasks }
+  }
+
   var standing = Standing.ok, due_on: Date? = none
-  for at, status in tasks {
-    invariant standing is :ok or any seen in tasks[..at] { seen.standing == standing }
+  for at, status in counted {
+    invariant standing is :ok or any seen in counted[..at] { seen.standing == standing }
+    invariant every seen in counted[..at] { severity(seen.standing) <= severity(standing) }
+    invariant every day: Date {
+      is_by(due_on, day) == any seen in counted[..at] { is_by(seen.due_on, day) }
+    }
 
     if Int(status.standing) > Int(standing) { standing = status.standing }
     due_on = earliest(due_on, status.due_on)

@@ -22,10 +22,16 @@ test "a service that was left half done keeps its due date" {
   expect outline(vehicle, 100) == [("minor", :ok, day(280)), ("major", :ok, day(365))]
 }
 
-test "a service has no due date while one of its tasks has no record" {
+test "a service has no due date while one of its mandatory tasks has no record" {
   var vehicle = Vehicle.new(small_schedule(), 0)
   vehicle.record(job(0, ["major"], ["coolant"]))
   expect outline(vehicle, 0) == [("minor", :ok, day(180)), ("major", :no_record, none)]
+}
+
+test "a service has no record while a mandatory task has none, whatever its optional ones say" {
+  var vehicle = Vehicle.new(small_schedule(), 0)
+  vehicle.record(job(0, ["major"], each(["coolant"], ["coolant", "seats"])))
+  expect outline(vehicle, 400)[1] == ("major", :no_record, none)
 }
 
 test "a day before the last entry is refused" {
