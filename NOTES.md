@@ -1,25 +1,7 @@
 # Notes
 
 ## Open questions
-SPEC.md is a short brief, so each of these is a guess that the foreman should confirm. The first
-can clear a vehicle that shouldn't leave.
-
-- **Should a plan look at today's date?** It doesn't, so that past and future plans can be rerun.
-  Last year's route file still clears a vehicle that has stood since, and is overdue today. A job
-  that's logged ahead of its day counts as done. The alternative is for the command to refuse both.
-- **Is a task that lands exactly on its limit overdue?** No. It's *due* at its limit and *overdue*
-  past it, so a route that uses up an interval exactly is cleared.
-- **What of a task that the logbook never shows as done?** Nothing is known about it, so it has to
-  be done before departure. A new vehicle's logbook should begin with a job that covers everything.
-- **What if a route is longer than a task's whole interval?** The vehicle can't be cleared for it,
-  since work in the bush isn't planned. Split the route at a workshop.
-- **How does terrain count?** Dust and corrugation multiply a trip's distance and engine hours.
-  Where both apply their extras add up, so factors of 2 and 1.5 give 2.5, and not 3. A river
-  crossing adds a fixed distance. Terrain never changes a limit in days.
-- **When is a major service due?** When the first of its own tasks is. An oil change that falls due
-  makes the minor service due, and not the major one that includes it.
-- **Should a limit in km or hours be turned into a future date?** Only along a planned route.
-  Without one there's nothing to go on, so the report gives the km and hours that are left.
+None.
 
 ## Rules that must always hold
 1. A task falls due when the first of its limits is reached, and no later.
@@ -38,6 +20,20 @@ can clear a vehicle that shouldn't leave.
 10. An optional task with no record never changes what the row of a service with other tasks says.
 
 ## Other rules
+- A task is *due* at its limit and *overdue* past it, so a route that uses up an interval exactly is
+  cleared.
+- A mandatory task that the logbook never shows as done has to be done before departure. A new
+  vehicle's logbook should begin with a job that covers everything.
+- No vehicle is cleared for a route that's longer than a mandatory task's whole interval, since work
+  in the bush isn't planned. Split the route at a workshop.
+- Dust and corrugation multiply a trip's distance and engine hours. Where both apply their extras
+  add up, so factors of 2 and 1.5 give 2.5, and not 3. A river crossing adds a fixed distance.
+  Terrain never changes a limit in days.
+- A service is due when the first of its own tasks is. An oil change that falls due makes the minor
+  service due, and not the major one that includes it.
+- A limit in km or hours is turned into a future date only along a planned route. Without one, the
+  report gives the km and hours that are left.
+- A job that's logged ahead of its day counts as done, in a plan that departs on or after that day.
 - Entries on the same day count in the order that they're written. One that's dated before the entry
   above it is refused, and so is a report or a departure that's dated before the last entry.
 - Between two readings, the distance is the greater of what the odometer shows and what the trips
@@ -51,7 +47,8 @@ can clear a vehicle that shouldn't leave.
   that isn't in the job is refused, and so is a name that isn't in the schedule. A task
   can be left undone in a job for its service even before its `since`.
 - Before a task's `since`, no service does it, not even one that it was moved from. To keep a moved
-  task's record, name it in `done` of the last job that did it.
+  task's record, name it in `done` of the last job that did it. An old job that lists it in
+  `left_undone` is refused if the task is no longer part of that job, so take it out there.
 - A `since` of `null` is the same as none. Anything else that isn't a date is refused.
 - A plan takes the work to be done on the day of departure. Work that's done earlier has used some
   of its days, so the vehicle is only cleared by planning again once the job is logged.

@@ -28,6 +28,9 @@ The second prints:
 Add the job to the logbook, and run `plan` again to clear the vehicle. The command exits with 1 if
 the vehicle isn't cleared, 2 for bad input, 3 if output was lost, and otherwise 0. It writes no files.
 
+A plan ignores today's date. It answers for the dates in its route, which it prints, so an old route
+file can clear a vehicle that's overdue today.
+
 ## The files
 
 They're JSON, and examples/ has one of each. A field that isn't known is refused.
