@@ -123,29 +123,30 @@ pub fn earliest(a: Date?, b: Date?) -> Date? {
 }
 
 pub fn Task.after_trip(self, progress: Progress, trip: Trip) -> Progress fails TooMuchWear {
-  @after_wear(progress, @factors.wear_from(trip), trip.date)
-}
+  spec added = @factors.wear_from(trip)
 
-pub fn Task.after_wear(self, progress: Progress, added: Wear, on: Date) -> Progress
-    fails TooMuchWear {
   claim succeeds == progress.wear.has_room_for(added.km.units, added.hours.units)
 
-  // Driving adds its wear, and never restarts the count of days.
+  // A trip adds its wear, and never restarts the count of days.
   claim if succeeds {
     result.done_on == progress.done_on
       and result.wear.km.units == progress.wear.km.units + added.km.units
       and result.wear.hours.units == progress.wear.hours.units + added.hours.units
   }
 
-  // A task wears out on the date of the first wear that takes it to a limit.
+  // A task wears out on the date of the first trip that takes it to a limit.
   claim if succeeds {
     if progress.worn_out_on is none and wears_out(@limits, result.wear) {
-      result.worn_out_on == on
+      result.worn_out_on == trip.date
     } else {
       result.worn_out_on == progress.worn_out_on
     }
   }
 
+  @after_wear(progress, @factors.wear_from(trip), trip.date)
+}
+
+internal fn Task.after_wear(self, progress: Progress, added: Wear, on: Date) -> Progress {
   wear = progress.wear.plus(added) else fail TooMuchWear {}
   var after = Progress { ..progress, wear }
   if after.worn_out_on is none and @is_worn_out(wear) { after.worn_out_on = on }

@@ -83,7 +83,7 @@ spec fn is_at_least(wear: Wear, factor: Factor, trip: Trip) -> Bool {
 const assumed_speed = 25
 
 // Nothing is known of km that nobody logged, so they count as good road at an assumed speed.
-pub fn Wear.of_unlogged(km: Amount) -> Wear {
+internal fn Wear.of_unlogged(km: Amount) -> Wear {
   Wear { km: Worn.units(100 * km.units), hours: Worn.units(100 * km.units / assumed_speed) }
 }
 
