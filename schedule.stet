@@ -4,6 +4,7 @@ pub module
 
 import json { Json }
 import time { Date }
+import ./spares { Spare }
 import ./task { Limits, Task }
 import ./wear { Factors }
 
@@ -25,6 +26,8 @@ pub data Item {
   factors: Factors = Factors {},
   is_mandatory: Bool = true,
   since: Date? = none,  // the first day on which a service covers it
+  in_camp: Bool = false,
+  spares: List<Spare> = [],
 }
 
 pub Service is Json { limits as "every" }
@@ -125,6 +128,8 @@ pub spec fn as_written(item: Item, service: Service) -> Task {
     factors: item.factors,
     is_mandatory: item.is_mandatory,
     since: item.since,
+    in_camp: item.in_camp,
+    spares: item.spares,
   }
 }
 
@@ -248,6 +253,8 @@ fn task_for(item: Item, service: Service) -> Task {
     factors: item.factors,
     is_mandatory: item.is_mandatory,
     since: item.since,
+    in_camp: item.in_camp,
+    spares: item.spares,
   }
 }
 

@@ -1,4 +1,5 @@
 import ./helpers { day, small_schedule }
+import ./spares { Spare }
 import ./task { Limits }
 import ./wear { Factors, Trip }
 
@@ -121,6 +122,45 @@ test "any other since is refused by name" {
   )
 
   expect with_since(since) fails json.Error { path: "services[0].tasks[0].since", .. }
+}
+
+fn with_fields(fields: Str) -> Schedule {
+  task = `{"name": "oil", ` + fields + "}"
+  read_schedule(`{"services": [{"name": "minor", "every": {"km": 1}, "tasks": [` + task + "]}]}")
+}
+
+test "a task may be done in camp and use spares, whose names may repeat" {
+  expect with_fields(`"in_camp": true`).tasks[0].in_camp
+  expect not with_fields(`"in_camp": false`).tasks[0].in_camp
+  expect small_schedule().tasks.all(task => not task.in_camp and task.spares.is_empty())
+
+  listed = `"spares": [{"name": "oil", "count": 1}, {"name": "oil", "count": 1000}]`
+  expect with_fields(listed).tasks[0].spares
+    == [Spare { name: "oil", count: 1 }, Spare { name: "oil", count: 1000 }]
+}
+
+test "any other in_camp or spares is refused by name" {
+  (fields, field) = each(
+    (`"in_camp": null`, "in_camp"),
+    (`"in_camp": 1`, "in_camp"),
+    (`"in_camp": "true"`, "in_camp"),
+    (`"spares": null`, "spares"),
+    (`"spares": {"name": "rag", "count": 1}`, "spares"),
+    (`"spares": ["rag"]`, "spares[0]"),
+    (`"spares": [["rag", 1]]`, "spares[0]"),
+    (`"spares": [{"name": "rag"}]`, "spares[0].count"),
+    (`"spares": [{"name": "rag", "count": 0}]`, "spares[0].count"),
+    (`"spares": [{"name": "rag", "count": 1001}]`, "spares[0].count"),
+    (`"spares": [{"name": "rag", "count": 1.5}]`, "spares[0].count"),
+    (`"spares": [{"name": "rag", "count": "1"}]`, "spares[0].count"),
+    (`"spares": [{"count": 1}]`, "spares[0].name"),
+    (`"spares": [{"name": " ", "count": 1}]`, "spares[0].name"),
+    (`"spares": [{"name": "rag\n", "count": 1}]`, "spares[0].name"),
+    (`"spares": [{"name": "rag", "count": 1, "size": 1}]`, "spares[0].size"),
+  )
+
+  expect with_fields(fields) fails json.Error { path, .. }
+    and path == "services[0].tasks[0].{field}"
 }
 
 test "a route needs legs, in order from its departure" {

@@ -3,6 +3,7 @@
 pub module
 
 import time { Date }
+import ./spares { Spare }
 import ./wear { Factors, Trip, Wear, Worn }
 
 pub type Interval = Int where 1 <= it <= 10_000_000
@@ -17,6 +18,8 @@ pub data Task {
   factors: Factors = Factors {},
   is_mandatory: Bool = true,
   since: Date? = none,  // the first day on which a service covers it, or none if one always has
+  in_camp: Bool = false,  // whether a camp can do it, as a garage always can
+  spares: List<Spare> = [],  // what's used each time that it's done
 }
 
 // What has happened since a task was last done.
