@@ -4,6 +4,7 @@ pub module
 
 part proved
 
+import format
 import json { Json }
 import time { Date }
 import ./status
@@ -11,16 +12,32 @@ import ./task { Progress, Task, TooMuchWear, exceeds }
 import ./vehicle { Entry, Job, Problem, Vehicle }
 import ./wear { Trip, Wear }
 
+pub type Stop = camp | garage
+
+// A planned trip, and any stop at its end where work can be done.
+pub data Leg { trip: Trip, stop: Stop? = none }
+
+// In a file, the stop is written among the trip's own fields.
+data WrittenLeg { trip: format.Flat<Trip>, stop: Stop? = none }
+
+pub Leg is StandIn {
+  fn stand_in(self) -> WrittenLeg { WrittenLeg { trip: format.Flat(@trip), stop: @stop } }
+
+  fn from_stand_in(take written: WrittenLeg) -> Leg? {
+    Leg { trip: written.trip.value, stop: written.stop }
+  }
+}
+
 // The last leg ends back at the workshop.
-pub data Route { departs: Date, legs: List<Trip> }
+pub data Route { departs: Date, legs: List<Leg> }
   where not legs.is_empty(), "a route needs at least one leg",
     is_in_order(departs, legs), "the legs have to be in order of date, from the departure on"
 
 pub Route is Json
 
-fn is_in_order(departs: Date, legs: [Trip]) -> Bool {
+fn is_in_order(departs: Date, legs: [Leg]) -> Bool {
   every i in 0..legs.size {
-    legs[i].date >= if i == 0 { departs } else { legs[i - 1].date }
+    legs[i].trip.date >= if i == 0 { departs } else { legs[i - 1].trip.date }
   }
 }
 
@@ -40,14 +57,14 @@ pub type Verdict = cleared | work_needed | route_too_long
 pub data Plan { verdict: Verdict, work: List<Work> }
 
 // Whether the task is overdue by the end of the leg that has this index.
-spec fn is_overdue_by(task: Task, start: Progress, legs: [Trip], leg: Int) -> Bool {
+spec fn is_overdue_by(task: Task, start: Progress, legs: [Leg], leg: Int) -> Bool {
   0 <= leg < legs.size
     and exceeds(
       task.limits,
-      start.wear.km.units + legs[..leg + 1].sum(trip => task.factors.wear_from(trip).km.units),
+      start.wear.km.units + legs[..leg + 1].sum(each => task.factors.wear_from(each.trip).km.units),
       start.wear.hours.units
-        + legs[..leg + 1].sum(trip => task.factors.wear_from(trip).hours.units),
-      time.days_between(start.done_on, legs[leg].date),
+        + legs[..leg + 1].sum(each => task.factors.wear_from(each.trip).hours.units),
+      time.days_between(start.done_on, legs[leg].trip.date),
     )
 }
 
@@ -61,7 +78,7 @@ spec fn lasts_if_done(task: Task, route: Route) -> Bool {
 }
 
 // Whether this is the first leg by whose end the task is overdue, or else there's no such leg.
-spec fn is_first_overdue(task: Task, start: Progress, legs: [Trip], first: Size?) -> Bool {
+spec fn is_first_overdue(task: Task, start: Progress, legs: [Leg], first: Size?) -> Bool {
   (if first is some(leg) { is_overdue_by(task, start, legs, leg) } else { true })
     and every leg in 0..(first else legs.size) { not is_overdue_by(task, start, legs, leg) }
 }
@@ -75,21 +92,21 @@ spec fn is_explained(work: Work, progress: Progress?, route: Route) -> Bool {
   work.cause is :overdue_on(leg) and is_first_overdue(work.task, start, route.legs, leg)
 }
 
-spec fn comes_home(task: Task, start: Progress, legs: [Trip]) -> Bool {
+spec fn comes_home(task: Task, start: Progress, legs: [Leg]) -> Bool {
   last = legs.last() else return true
   not exceeds(
     task.limits,
-    start.wear.km.units + legs.sum(trip => 100 * trip.km.units),
-    start.wear.hours.units + legs.sum(trip => 100 * trip.hours.units),
-    time.days_between(start.done_on, last.date),
+    start.wear.km.units + legs.sum(each => 100 * each.trip.km.units),
+    start.wear.hours.units + legs.sum(each => 100 * each.trip.hours.units),
+    time.days_between(start.done_on, last.trip.date),
   )
 }
 
 // Whether the task's wear can still be counted at the end of these legs.
-spec fn has_room_for(task: Task, progress: Progress?, legs: [Trip]) -> Bool {
+spec fn has_room_for(task: Task, progress: Progress?, legs: [Leg]) -> Bool {
   (progress?.wear else Wear {}).has_room_for(
-    legs.sum(trip => task.factors.wear_from(trip).km.units),
-    legs.sum(trip => task.factors.wear_from(trip).hours.units),
+    legs.sum(each => task.factors.wear_from(each.trip).km.units),
+    legs.sum(each => task.factors.wear_from(each.trip).hours.units),
   )
 }
 
@@ -207,7 +224,7 @@ fn work_for(task: Task, progress: Progress?, route: Route) -> Work? {
   Work { task, cause, overdue_anyway_on: first_overdue_leg(task, fresh, route.legs) }
 }
 
-fn first_overdue_leg(task: Task, start: Progress, legs: [Trip]) -> Size? {
+fn first_overdue_leg(task: Task, start: Progress, legs: [Leg]) -> Size? {
   claim if has_room_for(task, start, legs) { succeeds }
   claim if succeeds { is_first_overdue(task, start, legs, result) }
 
@@ -215,12 +232,13 @@ fn first_overdue_leg(task: Task, start: Progress, legs: [Trip]) -> Size? {
   for at, leg in legs {
     invariant progress.done_on == start.done_on
     invariant progress.wear.km.units
-      == start.wear.km.units + legs[..at].sum(trip => task.factors.wear_from(trip).km.units)
+      == start.wear.km.units + legs[..at].sum(each => task.factors.wear_from(each.trip).km.units)
     invariant progress.wear.hours.units
-      == start.wear.hours.units + legs[..at].sum(trip => task.factors.wear_from(trip).hours.units)
+      == start.wear.hours.units
+        + legs[..at].sum(each => task.factors.wear_from(each.trip).hours.units)
 
-    progress = task.after_trip(progress, leg)
-    if task.standing(progress, leg.date) is :overdue { return at }
+    progress = task.after_trip(progress, leg.trip)
+    if task.standing(progress, leg.trip.date) is :overdue { return at }
   }
 
   none

@@ -1,6 +1,8 @@
 import ./helpers { day, drive, flood, job, nearly_full, serviced, small_schedule }
 
-fn route(departs: Int, legs: List<Trip>) -> Route { Route { departs: day(departs), legs } }
+fn route(departs: Int, trips: List<Trip>) -> Route {
+  Route { departs: day(departs), legs: trips.map(trip => Leg { trip }) }
+}
 
 fn Plan.outline(self) -> (Verdict, List<(Text, Cause, Size?)>) {
   (@verdict, @work.map(item => (item.task.name, item.cause, item.overdue_anyway_on)))

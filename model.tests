@@ -2,7 +2,7 @@
 // The numbers are small and whole, so that limits are often met exactly.
 
 import time { Date }
-import ./departure { Route, Verdict }
+import ./departure { Leg, Route, Verdict }
 import ./helpers { day }
 import ./schedule { Item, Schedule, Service }
 import ./status { TaskStatus }
@@ -292,7 +292,7 @@ test "the plan matches the model's, and its work is enough" (
     departs,
     legs: List.filled_by(legs.size, i => {
       :drive(drive) = legs[i].action else panic("every leg is a drive")
-      trip_for(drive, day(day_of(steps + legs[..i + 1])))
+      Leg { trip: trip_for(drive, day(day_of(steps + legs[..i + 1]))) }
     }),
   }
 

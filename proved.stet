@@ -83,7 +83,7 @@ internal fn cleared_vehicle_lasts(take vehicle: Vehicle, route: Route) -> Bool {
       }
     }
 
-    vehicle.record(:trip(leg))
+    vehicle.record(:trip(leg.trip))
     prove every i, task in vehicle.schedule.tasks {
       if before.progress[i] is some(start) {
         vehicle.progress[i] is some(now) and has_driven(task, start, route.legs[..at + 1], now)
@@ -96,7 +96,7 @@ internal fn cleared_vehicle_lasts(take vehicle: Vehicle, route: Route) -> Bool {
       }
     }
 
-    for line in status.of_tasks(vehicle, leg.date) {
+    for line in status.of_tasks(vehicle, leg.trip.date) {
       if line.task.is_mandatory and line.standing is :overdue | :no_record { return false }
     }
   }
@@ -104,12 +104,12 @@ internal fn cleared_vehicle_lasts(take vehicle: Vehicle, route: Route) -> Bool {
   true
 }
 
-spec fn has_driven(task: Task, start: Progress, legs: [Trip], now: Progress) -> Bool {
+spec fn has_driven(task: Task, start: Progress, legs: [Leg], now: Progress) -> Bool {
   now.done_on == start.done_on
     and now.wear.km.units
-      == start.wear.km.units + legs.sum(trip => task.factors.wear_from(trip).km.units)
+      == start.wear.km.units + legs.sum(each => task.factors.wear_from(each.trip).km.units)
     and now.wear.hours.units
-      == start.wear.hours.units + legs.sum(trip => task.factors.wear_from(trip).hours.units)
+      == start.wear.hours.units + legs.sum(each => task.factors.wear_from(each.trip).hours.units)
 }
 
 // Between jobs, each task gains the hours of the trips, and one more for each 25 km that the

@@ -31,7 +31,15 @@ pub fn read_schedule(source: [u8]) -> Schedule fails json.Error | schedule.Probl
 }
 
 pub fn read_logbook(source: [u8]) -> Logbook fails json.Error {
-  json.decode_strict<Logbook>(source)
+  json.decode_strict<Logbook>(source) catch e {
+    // The reader doesn't name a field that it doesn't know, and this one is easily copied from a
+    // leg.
+    if e.path.ends_with(".stop") {
+      fail json.Error { ..e, reason: "only a route's leg has a stop" }
+    }
+
+    fail e
+  }
 }
 
 pub fn read_route(source: [u8]) -> Route fails json.Error { json.decode_strict<Route>(source) }

@@ -14,7 +14,7 @@ test "the example files are read" {
   expect schedule.tasks.filter(task => not task.is_mandatory).map(task => task.name)
     == ["roof seals"]
   expect read_logbook(example_logbook).replay(schedule).odometer.distance == 187_860
-  expect read_route(example_route).legs[2]
+  expect read_route(example_route).legs[2].trip
     == Trip { date: day(24), place: "Mara River", km: 620, hours: 45.5, dusty: true, crossings: 6 }
 }
 
@@ -167,4 +167,31 @@ test "a route needs legs, in order from its departure" {
   dates: List<Text> = each([], ["2027-01-04"], ["2027-01-09", "2027-01-08"])
   legs = dates.map(date => `{"km": 1, "hours": 1, "date": "` + date + `"}`).join(",")
   expect read_route(`{"departs": "2027-01-05", "legs": [` + legs + "]}") fails json.Error { .. }
+}
+
+fn with_leg(fields: Str) -> Route {
+  leg = `{"date": "2027-01-05", "km": 1, ` + fields + `, "hours": 1}`
+  read_route(`{"departs": "2027-01-05", "legs": [` + leg + "]}")
+}
+
+test "a leg's stop is a camp, a garage or none" {
+  expect with_leg(`"stop": "camp"`).legs[0].stop == :camp
+  expect with_leg(`"stop": "garage"`).legs[0].stop == :garage
+  expect with_leg(each(`"stop": null`, `"dusty": true`)).legs[0].stop is none
+}
+
+test "any other stop is refused by name" {
+  stop = each(`"lodge"`, `"Camp"`, `""`, "0", "true", `["camp"]`, `{"camp": null}`, `{"camp": []}`)
+  expect with_leg(`"stop": ` + stop) fails json.Error { path: "legs[0].stop", .. }
+}
+
+test "a leg with a slip in it is refused" {
+  fields = each(`"dust": true`, `"km": 1`, `"stop": null, "stop": "camp"`, `"trip": {}`)
+  expect with_leg(fields) fails json.Error { .. }
+}
+
+test "a logbook's trip can't have a stop, and the message says so" {
+  trip = `{"type": "trip", "date": "2027-01-01", "km": 1, "hours": 1, "stop": `
+  expect with_entry(trip + each(`"camp"}`, "null}")) fails error
+    and "{error}" == `"entries[0]": only a route's leg has a stop`
 }

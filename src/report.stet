@@ -47,8 +47,8 @@ table verdict_line(verdict: Verdict) -> Str {
 }
 
 pub fn plan_for(name: Str, route: Route, plan: Plan) -> Text {
-  km = route.legs.sum(leg => Hundredths(leg.km))
-  back = route.legs[route.legs.size - 1].date
+  km = route.legs.sum(leg => Hundredths(leg.trip.km))
+  back = route.legs[route.legs.size - 1].trip.date
   "{name}, {route.departs} to {back}, {number(km)} km\n{verdict_line(plan.verdict)}\n"
     + section("Required before departure", plan.work.filter(work => work.task.is_mandatory), route)
     + section("Advised", plan.work.filter(work => not work.task.is_mandatory), route)
@@ -73,7 +73,7 @@ fn reason(work: Work, route: Route) -> Text {
 }
 
 fn leg_name(route: Route, index: Size) -> Text {
-  leg = route.legs[index]
+  leg = route.legs[index].trip
   if leg.place.is_empty() { "leg {index + 1}, {leg.date}" } else { "{leg.place}, {leg.date}" }
 }
 
