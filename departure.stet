@@ -2,7 +2,7 @@
 
 pub module
 
-part proved
+part proved, road
 
 import format
 import json { Json }
@@ -44,17 +44,28 @@ fn is_in_order(departs: Date, legs: [Leg]) -> Bool {
 // A leg is given by its index in the route.
 pub type Cause = no_record | overdue_already | overdue_on(leg: Size)
 
-// A task that wouldn't last the route as it stands.
+// A task to do before departure.
 pub data Work {
   task: Task,
-  cause: Cause,
-  overdue_anyway_on: Size?,  // the leg on which it's overdue even if it's done on departure day
+  cause: Cause,  // why it wouldn't last the route as it stands, with no work at stops
+  // The first leg on which it's overdue even if it's done now and at every stop that can do it.
+  overdue_anyway_on: Size?,
 }
 
-pub type Verdict = cleared | work_needed | route_too_long
+// A task to do at the stop that ends this leg. All of a task's jobs share one copy of it.
+pub data RoadJob { leg: Size, task: Frozen<Task> }
 
-// The work includes tasks that aren't mandatory, which make no difference to the verdict.
-pub data Plan { verdict: Verdict, work: List<Work> }
+pub type Verdict = cleared | cleared_with_road_work | work_needed | route_too_long
+
+// Whether the vehicle may leave.
+pub fn Verdict.is_cleared(self) -> Bool { self is :cleared | :cleared_with_road_work }
+
+// Both lists include tasks that aren't mandatory, which make no difference to the verdict.
+pub data Plan {
+  verdict: Verdict,
+  work: List<Work>,
+  on_the_road: List<RoadJob>,  // by leg, and then in the schedule's order
+}
 
 // Whether the task is overdue by the end of the leg that has this index.
 spec fn is_overdue_by(task: Task, start: Progress, legs: [Leg], leg: Int) -> Bool {
@@ -83,13 +94,11 @@ spec fn is_first_overdue(task: Task, start: Progress, legs: [Leg], first: Size?)
     and every leg in 0..(first else legs.size) { not is_overdue_by(task, start, legs, leg) }
 }
 
-// Whether the work has the right cause, and names the right legs.
-spec fn is_explained(work: Work, progress: Progress?, route: Route) -> Bool {
-  fresh = Progress { done_on: route.departs }
-  if not is_first_overdue(work.task, fresh, route.legs, work.overdue_anyway_on) { return false }
-  start = progress else return work.cause is :no_record
-  if work.task.standing(start, route.departs) is :overdue { return work.cause is :overdue_already }
-  work.cause is :overdue_on(leg) and is_first_overdue(work.task, start, route.legs, leg)
+// Whether this is the right cause, and names the right leg.
+spec fn is_explained(cause: Cause, task: Task, progress: Progress?, route: Route) -> Bool {
+  start = progress else return cause is :no_record
+  if task.standing(start, route.departs) is :overdue { return cause is :overdue_already }
+  cause is :overdue_on(leg) and is_first_overdue(task, start, route.legs, leg)
 }
 
 spec fn comes_home(task: Task, start: Progress, legs: [Leg]) -> Bool {
@@ -160,7 +169,7 @@ pub fn plan(vehicle: Vehicle, route: Route) -> Plan fails Problem {
       any i in 0..tasks.size {
         tasks[i] == work.task
           and not lasts(tasks[i], vehicle.progress[i], route)
-          and is_explained(work, vehicle.progress[i], route)
+          and is_explained(work.cause, work.task, vehicle.progress[i], route)
       }
     }
   }
@@ -173,27 +182,54 @@ pub fn plan(vehicle: Vehicle, route: Route) -> Plan fails Problem {
   }
 
   vehicle.check_not_past(route.departs)
-  var work = List<Work>()
+  var work = List<Work>(), on_the_road = List<RoadJob>()
   for i, task in vehicle.schedule.tasks {
-    needed = work_for(task, vehicle.progress[i], route) catch TooMuchWear(_) {
+    needs = needs_of(task, vehicle.progress[i], route) catch TooMuchWear(_) {
       fail Problem.too_large
     }
 
-    if needed is some(item) { work.push(item) }
+    if needs.work is some(item) { work.push(item) }
+    shared_task = Frozen.of(task)
+    on_the_road.append(needs.jobs.map(leg => RoadJob { leg, task: shared_task }))
   }
 
-  Plan { verdict: verdict_for(work), work }
+  on_the_road.sort_by_int(job => job.leg)
+  Plan { verdict: verdict_for(work, on_the_road), work, on_the_road }
 }
 
-fn verdict_for(work: [Work]) -> Verdict {
+fn verdict_for(work: [Work], on_the_road: [RoadJob]) -> Verdict {
   if work.any(item => item.task.is_mandatory and item.overdue_anyway_on is not none) {
     return :route_too_long
   }
 
-  if work.any(item => item.task.is_mandatory) { :work_needed } else { :cleared }
+  if work.any(item => item.task.is_mandatory) { return :work_needed }
+  if on_the_road.any(job => job.task.is_mandatory) { :cleared_with_road_work } else { :cleared }
 }
 
-fn work_for(task: Task, progress: Progress?, route: Route) -> Work? {
+// What one task needs before departure, and the legs at whose ends it's then done.
+data Needs { work: Work? = none, jobs: List<Size> = [] }
+
+fn needs_of(task: Task, progress: Progress?, route: Route) -> Needs {
+  cause = cause_for(task, progress, route) else return Needs {}
+  match course_for(task, Progress { done_on: route.departs }, route.legs) {
+    :overdue_on(leg) => Needs { work: Work { task, cause, overdue_anyway_on: leg } }
+    :jobs(jobs_if_done) => {
+      // The workshop does the task only if stops can't, or if that saves a job on the road. As it
+      // stands it needs at least one.
+      if jobs_if_done.size > 0
+          and progress is some(start)
+          and course_for(task, start, route.legs) is :jobs(jobs)
+          and jobs.size <= jobs_if_done.size {
+        return Needs { jobs }
+      }
+
+      Needs { work: Work { task, cause, overdue_anyway_on: none }, jobs: jobs_if_done }
+    }
+  }
+}
+
+// Returns none if the task lasts the route as it stands.
+fn cause_for(task: Task, progress: Progress?, route: Route) -> Cause? {
   claim if has_room_for(task, progress, route.legs) { succeeds }
   claim if succeeds { (result is none) == lasts(task, progress, route) }
   claim if succeeds and result is none {
@@ -202,26 +238,11 @@ fn work_for(task: Task, progress: Progress?, route: Route) -> Work? {
       and task.standing(start, route.departs) is not :overdue
   }
 
-  claim if succeeds and result is some(work) {
-    work.task == task and (work.overdue_anyway_on is none) == lasts_if_done(task, route)
-  }
+  claim if succeeds and result is some(cause) { is_explained(cause, task, progress, route) }
 
-  claim if succeeds and result is some(work) { is_explained(work, progress, route) }
-
-  cause: Cause = match progress {
-    none => :no_record
-    some(start) => {
-      leg = try first_overdue_leg(task, start, route.legs)
-      if task.standing(start, route.departs) is :overdue {
-        :overdue_already
-      } else {
-        :overdue_on(leg)
-      }
-    }
-  }
-
-  fresh = Progress { done_on: route.departs }
-  Work { task, cause, overdue_anyway_on: first_overdue_leg(task, fresh, route.legs) }
+  start = progress else return :no_record
+  leg = try first_overdue_leg(task, start, route.legs)
+  if task.standing(start, route.departs) is :overdue { :overdue_already } else { :overdue_on(leg) }
 }
 
 fn first_overdue_leg(task: Task, start: Progress, legs: [Leg]) -> Size? {

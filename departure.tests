@@ -1,4 +1,7 @@
 import ./helpers { day, drive, flood, job, nearly_full, serviced, small_schedule }
+import ./schedule { Item, Schedule, Service }
+import ./task { Limits }
+import ./wear { Amount }
 
 fn route(departs: Int, trips: List<Trip>) -> Route {
   Route { departs: day(departs), legs: trips.map(trip => Leg { trip }) }
@@ -69,4 +72,80 @@ test "the listed work clears the vehicle, with or without more" {
   circuit = route(2, [drive(3, 1000)])
   expect plan(vehicle, circuit).verdict == :work_needed
   expect listed_work_is_enough(vehicle, circuit, each([], ["seats"], ["major"]))
+}
+
+// A vehicle whose one task lasts 1,000 km and 30 days, and has used this many km since day 0.
+fn greased(km: Amount, in_camp: Bool = true, is_mandatory: Bool = true) -> Vehicle {
+  grease = Item { name: "grease", in_camp, is_mandatory, since: day(100) }
+  check = Service { name: "check", limits: Limits { km: 1000, days: 30 }, tasks: [grease] }
+  var vehicle = Vehicle.new(Schedule.new([check]), 0)
+  vehicle.record(job(0, ["grease"]))
+  vehicle.record(:trip(drive(0, km)))
+  vehicle
+}
+
+// Leaves on day 0, and drives one leg a day.
+fn circuit_of(legs: [(Amount, Stop?)]) -> Route {
+  Route {
+    departs: day(0),
+    legs: List.filled_by(legs.size, i => Leg { trip: drive(i + 1, legs[i].0), stop: legs[i].1 }),
+  }
+}
+
+fn Plan.job_legs(self) -> List<Size> { @on_the_road.map(job => job.leg) }
+
+test "a task is done at the last stop before it would be overdue, as often as needed" {
+  planned = plan(greased(0), circuit_of(List<(Amount, Stop?)>.filled(7, (500, :camp))))
+  expect planned.outline() == (:cleared_with_road_work, [])
+  expect planned.job_legs() == [1, 3, 5]
+}
+
+test "a garage can do any task, and a camp only its own" {
+  circuit = circuit_of([(400, :garage), (400, :camp), (100, none), (400, none)])
+  expect plan(greased(0), circuit).job_legs() == [1]
+  expect plan(greased(0, in_camp: false), circuit).job_legs() == [0]
+}
+
+test "a job on the road restarts the days from its leg's date" {
+  stop = Leg { trip: drive(30, 1), stop: :camp }
+  expect plan(greased(0), Route { departs: day(0), legs: [stop, Leg { trip: drive(60, 1) }] })
+      .job_legs()
+    == [0]
+  expect plan(greased(0), Route { departs: day(0), legs: [stop, Leg { trip: drive(61, 1) }] })
+      .outline()
+    == (:route_too_long, [("grease", :overdue_on(1), 1)])
+}
+
+test "a task is listed if it would arrive overdue at its first stop, but not if it arrives due" {
+  circuit = circuit_of([(600, :camp), (600, none)])
+  expect plan(greased(400), circuit).outline() == (:cleared_with_road_work, [])
+  expect plan(greased(400.01), circuit).outline()
+    == (:work_needed, [("grease", :overdue_on(0), none)])
+  expect plan(greased(each<Amount>(400, 400.01)), circuit).job_legs() == [0]
+}
+
+test "a task is listed if that saves a job on the road" {
+  short = plan(greased(1), circuit_of([(500, :camp), (500, none)]))
+  expect short.outline() == (:work_needed, [("grease", :overdue_on(1), none)])
+  expect short.job_legs() == []
+
+  long = plan(greased(1), circuit_of(List<(Amount, Stop?)>.filled(4, (500, :camp))))
+  expect long.outline() == short.outline()
+  expect long.job_legs() == [1]
+}
+
+test "a task that's overdue at departure is listed, even with a stop at the gate" {
+  expect plan(greased(1000.01), circuit_of([(0, :garage), (1000, :camp), (1, none)])).outline()
+    == (:work_needed, [("grease", :overdue_already, none)])
+}
+
+test "a task that can't get round gets no jobs, and names the leg that no work saves" {
+  planned = plan(greased(0), circuit_of([(600, :camp), (600, :camp), (600, none), (600, :camp)]))
+  expect planned.outline() == (:route_too_long, [("grease", :overdue_on(1), 3)])
+  expect planned.job_legs() == []
+}
+
+test "an optional task's jobs don't change the verdict" {
+  planned = plan(greased(0, is_mandatory: false), circuit_of([(600, :camp), (600, none)]))
+  expect planned.verdict == :cleared and planned.job_legs() == [0]
 }

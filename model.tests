@@ -2,7 +2,7 @@
 // The numbers are small and whole, so that limits are often met exactly.
 
 import time { Date }
-import ./departure { Leg, Route, Verdict }
+import ./departure { Leg, Route, Stop, Verdict }
 import ./helpers { day }
 import ./schedule { Item, Schedule, Service }
 import ./status { TaskStatus }
@@ -39,6 +39,7 @@ data Rule {
   crossing_km: Few,
   is_mandatory: Bool,
   since: Day?,
+  in_camp: Bool,
 }
 
 // What the foreman writes: each service's limits, and each task with any limits of its own.
@@ -186,6 +187,7 @@ fn item_for(rule: Rule, task: Int) -> Item {
     factors,
     is_mandatory: rule.is_mandatory,
     since: rule.since.map(number => day(number)),
+    in_camp: rule.in_camp,
   }
 }
 
@@ -265,56 +267,126 @@ test "the status matches the model's" (drawn: Written, history: List<Step>, days
   }
 }
 
-// Drives the route in the model, and looks at the task after each leg.
-fn lasts(rule: Rule, task: Int, steps: [Step], legs: [Step]) -> Bool {
-  indexes(legs.size + 1).all(count => {
-    so_far = steps + legs[..count]
-    expected(rule, task, so_far, day_of(so_far)).standing is :ok | :due
-  })
+data Stage { days_later: Few, drive: Drive, stop: Stop? }
+
+fn Stage.step(self) -> Step { Step { days_later: @days_later, action: :drive(@drive) } }
+
+fn is_fit(rule: Rule, task: Int, steps: [Step]) -> Bool {
+  expected(rule, task, steps, day_of(steps)).standing is :ok | :due
+}
+
+// Drives the route in the model, does the task after these legs, and looks at it on each arrival.
+fn first_unfit_leg(rule: Rule, task: Int, steps: [Step], legs: [Stage], jobs: [Int]) -> Int? {
+  var so_far = copy steps
+  for i, leg in legs {
+    so_far.push(leg.step())
+    if not is_fit(rule, task, so_far) { return i }
+    if jobs.has(i) { so_far.push(job_for(Part.all[task])) }
+  }
+
+  none
+}
+
+fn stops_for(rule: Rule, legs: [Stage]) -> List<Int> {
+  indexes(legs.size)
+    .filter(i => legs[i].stop == :garage or (legs[i].stop == :camp and rule.in_camp))
+}
+
+// Tries every choice of stops. Of those that get round, it takes the fewest, and then the latest.
+fn best_jobs(rule: Rule, task: Int, steps: [Step], legs: [Stage]) -> List<Int>? {
+  if not is_fit(rule, task, steps) { return none }
+  var choices: List<List<Int>> = [[]]
+  for stop in stops_for(rule, legs) { choices.append(choices.map(jobs => jobs + [stop])) }
+  choices.sort_by(jobs => (jobs.size, -jobs.sum()))
+  try choices.first_where(jobs => first_unfit_leg(rule, task, steps, legs, jobs) is none)
+}
+
+data ExpectedWork { is_listed: Bool, jobs: List<Int> = [], overdue_anyway_on: Int? = none }
+
+fn expected_work(rule: Rule, task: Int, steps: [Step], legs: [Stage]) -> ExpectedWork {
+  done = steps + [job_for(Part.all[task])]
+  overdue_anyway_on = first_unfit_leg(rule, task, done, legs, stops_for(rule, legs))
+  if_done = best_jobs(rule, task, done, legs)
+    else return ExpectedWork { is_listed: true, overdue_anyway_on }
+
+  if best_jobs(rule, task, steps, legs) is some(jobs) and jobs.size <= if_done.size {
+    return ExpectedWork { is_listed: false, jobs }
+  }
+
+  ExpectedWork { is_listed: true, jobs: if_done }
+}
+
+fn expected_verdict(mandatory: [ExpectedWork]) -> Verdict {
+  if mandatory.any(work => work.overdue_anyway_on is not none) { return :route_too_long }
+  if mandatory.any(work => work.is_listed) { return :work_needed }
+  if mandatory.any(work => work.jobs.size > 0) { :cleared_with_road_work } else { :cleared }
+}
+
+fn check_plan(written: Written, steps: [Step], legs: [Stage]) {
+  departs = day(day_of(steps))
+  route = Route {
+    departs,
+    legs: List.filled_by(legs.size, i => Leg {
+      trip: trip_for(legs[i].drive, day(day_of(steps + legs[..i + 1].map(leg => leg.step())))),
+      stop: legs[i].stop,
+    }),
+  }
+
+  tasks = indexes(task_count)
+  wanted = tasks.map(i => expected_work(written.rule(i), i, steps, legs))
+  mandatory = tasks.filter(i => written.rule(i).is_mandatory).map(i => wanted[i])
+
+  var vehicle = replayed(written, steps)
+  plan = departure.plan(vehicle, route)
+  expect plan.verdict == expected_verdict(mandatory)
+  expect departure.cleared_vehicle_lasts(vehicle, route)
+  expect plan.work.map(work => (work.task.name, work.overdue_anyway_on.map(leg => Int(leg))))
+    == tasks
+      .filter(i => wanted[i].is_listed)
+      .map(i => (Text(Part.all[i].name), wanted[i].overdue_anyway_on))
+  expect plan.on_the_road.map(job => (Int(job.leg), job.task.name))
+    == indexes(legs.size).flat_map(leg => {
+      tasks.filter(i => wanted[i].jobs.has(leg)).map(i => (leg, Text(Part.all[i].name)))
+    })
+
+  done = plan.work.filter(work => work.task.is_mandatory).map(work => work.task.name)
+  vehicle.record(:job(Job { date: departs, done }))
+  again = departure.plan(vehicle, route)
+  expect again.on_the_road == plan.on_the_road
+  expect again.verdict
+    == expected_verdict(mandatory.map(work => ExpectedWork { ..work, is_listed: false }))
 }
 
 test "the plan matches the model's, and its work is enough" (
   drawn: Written,
   history: List<Step>,
-  first_leg: (Few, Drive),
-  other_legs: [(Few, Drive)?; 3],
+  first_leg: Stage,
+  other_legs: [Stage?; 3],
 ) {
-  written = drawn.mended()
-  rules = indexes(task_count).map(task => written.rule(task))
-  steps = each_start(history)
-  legs = ([first_leg] + other_legs.filter_map(leg => leg)).map(((days_later, drive)) => Step {
-    days_later,
-    action: :drive(drive),
-  })
+  legs = [first_leg] + other_legs.filter_map(leg => leg)
+  without_stops = legs.map(leg => Stage { ..leg, stop: none })
+  check_plan(drawn.mended(), each_start(history), each(legs, without_stops))
+}
 
-  departs = day(day_of(steps))
-  route = Route {
-    departs,
-    legs: List.filled_by(legs.size, i => {
-      :drive(drive) = legs[i].action else panic("every leg is a drive")
-      Leg { trip: trip_for(drive, day(day_of(steps + legs[..i + 1]))) }
-    }),
+// Most drawn limits outlast a short route, so here they last for just a few legs of a longer one.
+test "a plan with many jobs on the road matches the model's" (
+  drawn: Written,
+  before: Stage,
+  legs: [Stage; 6],
+) {
+  var written = drawn
+  for edit task in written.tasks {
+    Every { km, hours, days } = task.limits
+    task.limits = Every {
+      km: 6 + (km else 0) % 6,
+      hours: 6 + (hours else 0) % 6,
+      days: 3 + (days else 0) % 6,
+    }
+
+    (task.dust, task.corrugation, task.crossing_km) = (task.dust % 2, 0, task.crossing_km % 2)
   }
 
-  failing = indexes(task_count).filter(i => not lasts(rules[i], i, steps, legs))
-  required = failing.filter(i => rules[i].is_mandatory)
-  is_hopeless = required.any(i => not lasts(rules[i], i, steps + [job_for(Part.all[i])], legs))
-  verdict: Verdict = if is_hopeless {
-    :route_too_long
-  } else if required.is_empty() {
-    :cleared
-  } else {
-    :work_needed
-  }
-
-  var vehicle = replayed(written, steps)
-  plan = departure.plan(vehicle, route)
-  expect plan.verdict == verdict
-  expect departure.cleared_vehicle_lasts(vehicle, route)
-  expect plan.work.map(work => work.task.name) == failing.map(i => Text(Part.all[i].name))
-
-  done = plan.work.filter(work => work.task.is_mandatory).map(work => work.task.name)
-  vehicle.record(:job(Job { date: departs, done }))
-  expect departure.plan(vehicle, route).verdict
-    == if is_hopeless { :route_too_long } else { :cleared }
+  with_stops = legs.map(leg => Stage { ..leg, stop: leg.stop else :garage })
+  steps = Part.all[..task_count].map(part => job_for(part)) + [before.step()]
+  check_plan(written, steps, each(copy legs[..], with_stops))
 }

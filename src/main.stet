@@ -56,7 +56,8 @@ fn today() -> Date {
 fn answer(command: Command) -> Answer {
   // A script can rely on the exit code: a plan gives 0 just if the vehicle was cleared.
   claim if succeeds and command is :plan(_, _, _) {
-    last departure.plan returned plan and (result.exit_code == 0) == (plan.verdict is :cleared)
+    last departure.plan returned plan
+      and (result.exit_code == 0) == (plan.verdict is :cleared | :cleared_with_road_work)
   }
 
   match command {
@@ -73,7 +74,7 @@ fn answer(command: Command) -> Answer {
         fail BadInput { message: "{route_file.path()}: {e}" }
       }
 
-      exit_code: u8 = if plan.verdict is :cleared { 0 } else { exit_not_cleared }
+      exit_code: u8 = if plan.verdict.is_cleared() { 0 } else { exit_not_cleared }
       Answer { text: report.plan_for(name, route, plan), exit_code }
     }
   }

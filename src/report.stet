@@ -41,9 +41,10 @@ fn task_row(line: TaskStatus) -> List<Text> {
 }
 
 table verdict_line(verdict: Verdict) -> Str {
-  :cleared        => "CLEARED"
-  :work_needed    => "NOT CLEARED until the required work is done and logged"
-  :route_too_long => "NOT CLEARED, and no work beforehand is enough for this route"
+  :cleared                => "CLEARED"
+  :cleared_with_road_work => "CLEARED, provided that the work on the road is done"
+  :work_needed            => "NOT CLEARED until the required work is done and logged"
+  :route_too_long         => "NOT CLEARED, and no work beforehand is enough for this route"
 }
 
 pub fn plan_for(name: Str, route: Route, plan: Plan) -> Text {
