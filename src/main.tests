@@ -117,9 +117,13 @@ test "bad input is refused with the file and the reason" with scenarios {
 // Runs a command on these services and entries, and a route of three weeks.
 fn run_with(services: Str, entries: Str, command: Str) -> CommandResult {
   leg = `{"date": "2027-01-30", "place": "Arusha", "km": 1650, "hours": 90}`
+  write_file("route", `{"departs": "2027-01-09", "legs": [` + leg + "]}")
+  run_on(services, entries, command)
+}
+
+fn run_on(services: Str, entries: Str, command: Str) -> CommandResult {
   write_file("schedule", `{"services": [` + services + "]}")
   write_file("logbook", `{"vehicle": "T 412 DKS", "odometer": 1000, "entries": [` + entries + "]}")
-  write_file("route", `{"departs": "2027-01-09", "legs": [` + leg + "]}")
   run_command(command)
 }
 
@@ -260,6 +264,68 @@ test "an optional task with no record doesn't hide an overdue service" with scen
 
   with_examples(() => {
     expect run_with(services, job, status_command) == CommandResult { stdout: expected }
+  })
+}
+
+// Plans a route that departs on 2027-07-05.
+fn plan_with(services: Str, entries: Str, legs: [Str]) -> CommandResult {
+  write_file("route", `{"departs": "2027-07-05", "legs": [` + legs.join(",") + "]}")
+  run_on(services, entries, plan_command)
+}
+
+fn check_service(limits: Str, tasks: [Str]) -> Text {
+  `{"name": "check", "every": ` + limits + `, "tasks": [` + tasks.join(",") + "]}"
+}
+
+test "the workshop does a task if that saves a job on the road" with scenarios {
+  services = check_service(`{"km": 1000}`, [
+    `{"name": "grease", "in_camp": true}`,
+    `{"name": "wheel nuts", "in_camp": true}`,
+    `{"name": "fan belt", "in_camp": true}`,
+    `{"name": "winch", "in_camp": true}`,
+  ])
+
+  entries = `{"type": "job", "date": "2027-06-01", "done": ["fan belt"]},`
+    + `{"type": "trip", "date": "2027-06-10", "km": 0.01, "hours": 0},`
+    + `{"type": "job", "date": "2027-06-11", "done": ["wheel nuts"]},`
+    + `{"type": "trip", "date": "2027-06-20", "km": 200, "hours": 0},`
+    + `{"type": "job", "date": "2027-06-21", "done": ["grease"]}`
+  legs = [
+    `{"date": "2027-07-07", "place": "Karatu", "km": 400, "hours": 0, "stop": "camp"}`,
+    `{"date": "2027-07-10", "place": "Ndutu", "km": 400, "hours": 0, "stop": "camp"}`,
+    `{"date": "2027-07-15", "km": 200, "hours": 0, "stop": "camp"}`,
+    `{"date": "2027-07-20", "place": "Arusha", "km": 700, "hours": 0}`,
+  ]
+
+  heading = "T 412 DKS, 2027-07-05 to 2027-07-20, 1,700 km\n"
+  required = """
+    NOT CLEARED until the required work is done and logged
+
+    Required before departure:
+      fan belt  check  overdue by Ndutu, 2027-07-10
+      winch     check  no record of it being done
+
+    """
+
+  cleared = "CLEARED, provided that the work on the road is done\n"
+  on_the_road = """
+
+    On the road:
+      Ndutu, 2027-07-10  wheel nuts
+      leg 3, 2027-07-15  grease
+      leg 3, 2027-07-15  fan belt
+      leg 3, 2027-07-15  winch
+
+    """
+
+  job = `, {"type": "job", "date": "2027-07-05", "done": ["fan belt", "winch"]}`
+  with_examples(() => {
+    expect plan_with(services, entries, legs)
+      == CommandResult { exit_code: 1, stdout: heading + required + on_the_road }
+    expect plan_with(services, entries + job, legs)
+      == CommandResult { stdout: heading + cleared + on_the_road }
+    expect plan_with(services, entries, [legs[0].replace("camp", "lodge")])
+      == refusal(`route: "legs[0].stop": must be camp or garage`)
   })
 }
 

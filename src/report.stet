@@ -2,10 +2,10 @@
 
 import time { Date }
 import unicode
-import service_due/departure { Plan, Route, Verdict, Work }
+import service_due/departure { Plan, RoadJob, Route, Verdict, Work }
 import service_due/odometer { Distance }
 import service_due/status { ServiceStatus, TaskStatus }
-import service_due/task { Standing }
+import service_due/task { Standing, Task }
 import service_due/wear { Hundredths }
 
 table label(standing: Standing) -> Str {
@@ -30,7 +30,7 @@ pub fn status_of(name: Str, distance: Distance, on: Date, services: [ServiceStat
 
 fn task_row(line: TaskStatus) -> List<Text> {
   [
-    "  {line.task.name}{if line.task.is_mandatory { "" } else { " (optional)" }}",
+    "  {task_name(line.task)}",
     label(line.standing),
     date_cell(line.due_on),
     date_cell(line.done_on),
@@ -38,6 +38,10 @@ fn task_row(line: TaskStatus) -> List<Text> {
     line.margin?.hours.map(hours => number(hours)) else "-",
     line.margin?.days.map(days => days.with_commas()) else "-",
   ]
+}
+
+fn task_name(task: Task) -> Text {
+  if task.is_mandatory { task.name } else { "{task.name} (optional)" }
 }
 
 table verdict_line(verdict: Verdict) -> Str {
@@ -50,16 +54,24 @@ table verdict_line(verdict: Verdict) -> Str {
 pub fn plan_for(name: Str, route: Route, plan: Plan) -> Text {
   km = route.legs.sum(leg => Hundredths(leg.trip.km))
   back = route.legs[route.legs.size - 1].trip.date
+  required = plan.work.filter(work => work.task.is_mandatory)
+  advised = plan.work.filter(work => not work.task.is_mandatory)
   "{name}, {route.departs} to {back}, {number(km)} km\n{verdict_line(plan.verdict)}\n"
-    + section("Required before departure", plan.work.filter(work => work.task.is_mandatory), route)
-    + section("Advised", plan.work.filter(work => not work.task.is_mandatory), route)
+    + section("Required before departure", required.map(work => work_row(work, route)))
+    + section("Advised", advised.map(work => work_row(work, route)))
+    + section("On the road", plan.on_the_road.map(job => job_row(job, route)))
 }
 
-fn section(title: Str, work: [Work], route: Route) -> Text {
-  if work.is_empty() { return "" }
-  rows: List<List<Text>> =
-    work.map(item => ["  {item.task.name}", item.task.service, reason(item, route)])
-  "\n{title}:\n" + unicode.format_table(rows, [])
+fn section(title: Str, rows: [List<Text>]) -> Text {
+  if rows.is_empty() { "" } else { "\n{title}:\n" + unicode.format_table(rows, []) }
+}
+
+fn work_row(work: Work, route: Route) -> List<Text> {
+  ["  {work.task.name}", work.task.service, reason(work, route)]
+}
+
+fn job_row(job: RoadJob, route: Route) -> List<Text> {
+  ["  {leg_name(route, job.leg)}", task_name(job.task)]
 }
 
 fn reason(work: Work, route: Route) -> Text {
