@@ -67,6 +67,16 @@ pub data Plan {
   on_the_road: List<RoadJob>,  // by leg, and then in the schedule's order
 }
 
+// What the jobs on the road use in all, by name and in order of first need.
+pub fn Plan.spares(self) -> Map<Text, Int> {
+  var totals = Map<Text, Int>()
+  for job in @on_the_road {
+    for spare in job.task.spares { totals.get_or_insert(spare.name, 0) += spare.count }
+  }
+
+  totals
+}
+
 // Whether the task is overdue by the end of the leg that has this index.
 spec fn is_overdue_by(task: Task, start: Progress, legs: [Leg], leg: Int) -> Bool {
   0 <= leg < legs.size

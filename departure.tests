@@ -1,5 +1,6 @@
 import ./helpers { day, drive, flood, job, nearly_full, serviced, small_schedule }
 import ./schedule { Item, Schedule, Service }
+import ./spares { Spare }
 import ./task { Limits }
 import ./wear { Amount }
 
@@ -76,7 +77,8 @@ test "the listed work clears the vehicle, with or without more" {
 
 // A vehicle whose one task lasts 1,000 km and 30 days, and has used this many km since day 0.
 fn greased(km: Amount, in_camp: Bool = true, is_mandatory: Bool = true) -> Vehicle {
-  grease = Item { name: "grease", in_camp, is_mandatory, since: day(100) }
+  spares = [Spare { name: "rag", count: 1000 }, Spare { name: "rag", count: 1 }]
+  grease = Item { name: "grease", in_camp, is_mandatory, since: day(100), spares }
   check = Service { name: "check", limits: Limits { km: 1000, days: 30 }, tasks: [grease] }
   var vehicle = Vehicle.new(Schedule.new([check]), 0)
   vehicle.record(job(0, ["grease"]))
@@ -148,4 +150,10 @@ test "a task that can't get round gets no jobs, and names the leg that no work s
 test "an optional task's jobs don't change the verdict" {
   planned = plan(greased(0, is_mandatory: false), circuit_of([(600, :camp), (600, none)]))
   expect planned.verdict == :cleared and planned.job_legs() == [0]
+}
+
+test "a spare counts each time that it's listed, for each job on the road and no other" {
+  expect plan(greased(1), circuit_of([(1000, :camp)])).spares().is_empty()
+  expect plan(greased(1), circuit_of([(1000, :camp), (1000, :camp), (1000, :camp)])).spares()
+    == Map.of_pairs([("rag", 2002)])
 }

@@ -329,6 +329,179 @@ test "the workshop does a task if that saves a job on the road" with scenarios {
   })
 }
 
+test "a long dusty circuit is cleared, with its jobs and their spares" with scenarios {
+  bush_check = check_service(`{"km": 3000, "days": 45}`, [
+    `{"name": "grease driveline", "wear": {"dust": 1.25, "crossing_km": 100}, "in_camp": true,`
+      + `"spares": [{"name": "grease cartridge", "count": 2}]}`,
+    `{"name": "torque suspension", "wear": {"corrugation": 1.5}, "in_camp": true}`,
+  ])
+
+  minor_tasks = [
+    `{"name": "engine oil", "every": {"hours": 250}, "wear": {"dust": 1.25},`
+      + `"spares": [{"name": "oil filter", "count": 1}]}`,
+    `{"name": "air filter", "wear": {"dust": 2.5}, "in_camp": true,`
+      + `"spares": [{"name": "filter element", "count": 1}]}`,
+  ]
+
+  services = bush_check.replace("check", "bush check")
+    + `, {"name": "minor", "every": {"km": 5000, "days": 180}, "includes": ["bush check"],`
+    + `"tasks": [`
+    + minor_tasks.join(",")
+    + "]}"
+  job = `{"type": "job", "date": "2027-07-05", "done": ["minor"]}`
+  legs = [
+    `{"date": "2027-07-07", "place": "Tarangire", "km": 300, "hours": 14, "dusty": true}`,
+    `{"date": "2027-07-10", "place": "Ndutu", "km": 420, "hours": 22,`
+      + `"dusty": true, "corrugated": true, "stop": "camp"}`,
+    `{"date": "2027-07-15", "place": "Seronera", "km": 480, "hours": 32,`
+      + `"dusty": true, "corrugated": true, "crossings": 2, "stop": "garage"}`,
+    `{"date": "2027-07-21", "place": "Kogatende", "km": 610, "hours": 42,`
+      + `"dusty": true, "corrugated": true, "crossings": 8, "stop": "camp"}`,
+    `{"date": "2027-07-24", "place": "Lake Natron", "km": 450, "hours": 18,`
+      + `"dusty": true, "corrugated": true, "crossings": 3}`,
+    `{"date": "2027-07-26", "place": "Arusha", "km": 250, "hours": 6}`,
+  ]
+
+  expected = """
+    T 412 DKS, 2027-07-05 to 2027-07-26, 2,510 km
+    CLEARED, provided that the work on the road is done
+
+    On the road:
+      Seronera, 2027-07-15   grease driveline
+      Kogatende, 2027-07-21  torque suspension
+      Kogatende, 2027-07-21  air filter
+
+    Spares to load:
+      grease cartridge  2
+      filter element    1
+
+    """
+
+  with_examples(() => {
+    expect plan_with(services, job, legs) == CommandResult { stdout: expected }
+  })
+}
+
+test "a task that can't get round has no jobs or spares, but the others do" with scenarios {
+  services = check_service(`{"km": 1000}`, [
+    `{"name": "grease", "in_camp": true, "spares": [{"name": "grease cartridge", "count": 2}]}`,
+    `{"name": "axle oil", "spares": [{"name": "gear oil", "count": 3}]}`,
+    `{"name": "air filter", "every": {"km": 500}, "in_camp": true,`
+      + `"spares": [{"name": "filter element", "count": 1}]}`,
+  ])
+
+  job = `{"type": "job", "date": "2027-07-05", "done": ["check"]}`
+  legs = [
+    `{"date": "2027-07-07", "place": "Karatu", "km": 400, "hours": 0, "stop": "garage"}`,
+    `{"date": "2027-07-10", "place": "Ndutu", "km": 600, "hours": 0, "stop": "camp"}`,
+    `{"date": "2027-07-20", "place": "Arusha", "km": 600, "hours": 0}`,
+  ]
+
+  expected = """
+    T 412 DKS, 2027-07-05 to 2027-07-20, 1,600 km
+    NOT CLEARED, and no work beforehand is enough for this route
+
+    Required before departure:
+      axle oil    check  overdue by Arusha, 2027-07-20; even if done, overdue by Arusha, 2027-07-20
+      air filter  check  overdue by Ndutu, 2027-07-10; even if done, overdue by Ndutu, 2027-07-10
+
+    On the road:
+      Ndutu, 2027-07-10  grease
+
+    Spares to load:
+      grease cartridge  2
+
+    """
+
+  with_examples(() => {
+    expect plan_with(services, job, legs) == CommandResult { exit_code: 1, stdout: expected }
+  })
+}
+
+test "spares are totalled by name, in order of first need" with scenarios {
+  services = check_service(`{"days": 7}`, [
+    `{"name": "battery water", "in_camp": true, "since": "2027-12-01",`
+      + `"spares": [{"name": "water", "count": 1}, {"name": "rag", "count": 400}]}`,
+    `{"name": "coolant", "every": {"days": 30, "hours": 40},`
+      + `"spares": [{"name": "rag", "count": 300}, {"name": "antifreeze", "count": 1}, {"name": "water", "count": 5}]}`,
+  ])
+
+  job = `{"type": "job", "date": "2027-07-05", "done": ["battery water", "coolant"]}`
+  legs = [
+    `{"date": "2027-07-11", "place": "Seronera", "km": 100, "hours": 20, "stop": "garage"}`,
+    `{"date": "2027-07-12", "place": "Lobo", "km": 100, "hours": 10, "stop": "camp"}`,
+    `{"date": "2027-07-12", "place": "Kleins", "km": 10, "hours": 1, "stop": "camp"}`,
+    `{"date": "2027-07-19", "place": "Wasso", "km": 100, "hours": 20, "stop": "camp"}`,
+    `{"date": "2027-07-20", "place": "Arusha", "km": 100, "hours": 9, "stop": "garage"}`,
+  ]
+
+  expected = """
+    T 412 DKS, 2027-07-05 to 2027-07-20, 410 km
+    CLEARED, provided that the work on the road is done
+
+    On the road:
+      Seronera, 2027-07-11  coolant
+      Kleins, 2027-07-12    battery water
+      Wasso, 2027-07-19     battery water
+
+    Spares to load:
+      rag         1,100
+      antifreeze  1
+      water       7
+
+    """
+
+  with_examples(() => {
+    expect plan_with(services, job, legs) == CommandResult { stdout: expected }
+  })
+}
+
+test "an optional task has jobs and spares, and leaves the verdict alone" with scenarios {
+  services = check_service(`{"days": 45}`, [
+    `{"name": "brakes"}`,
+    `{"name": "canvas", "every": {"days": 10}, "mandatory": false, "in_camp": true,`
+      + `"spares": [{"name": "wax", "count": 1}]}`,
+    `{"name": "fridge", "every": {"days": 10}, "mandatory": false}`,
+  ])
+
+  job = `{"type": "job", "date": "2027-07-01", "done": ["brakes", "fridge"]}`
+  legs = [
+    `{"date": "2027-07-10", "place": "Ndutu", "km": 400, "hours": 0, "stop": "camp"}`,
+    `{"date": "2027-07-14", "place": "Seronera", "km": 100, "hours": 0, "stop": null}`,
+    `{"date": "2027-07-20", "place": "Arusha", "km": 400, "hours": 0}`,
+  ]
+
+  expected = """
+    T 412 DKS, 2027-07-05 to 2027-07-20, 900 km
+    CLEARED
+
+    Advised:
+      canvas  check  no record of it being done
+      fridge  check  overdue by Seronera, 2027-07-14; even if done, overdue by Arusha, 2027-07-20
+
+    On the road:
+      Ndutu, 2027-07-10  canvas (optional)
+
+    Spares to load:
+      wax  1
+
+    """
+
+  with_examples(() => {
+    expect plan_with(services, job, legs) == CommandResult { stdout: expected }
+  })
+}
+
+test "a bad count is refused by name, even for a status" with scenarios {
+  task = `{"name": "grease", "spares": [{"name": "grease cartridge", "count": 0}]}`
+  job = `{"type": "job", "date": "2027-07-05", "done": ["check"]}`
+  command = "status schedule logbook --on 2027-07-05"
+  with_examples(() => {
+    expect run_on(check_service(`{"km": 1000}`, [task]), job, command)
+      == refusal(`schedule: "services[0].tasks[0].spares[0].count": must be 1 to 1000`)
+  })
+}
+
 test "a damaged file gets a report or a refusal, and never a crash" (
   is_schedule: Bool,
   position: u16,

@@ -60,6 +60,7 @@ pub fn plan_for(name: Str, route: Route, plan: Plan) -> Text {
     + section("Required before departure", required.map(work => work_row(work, route)))
     + section("Advised", advised.map(work => work_row(work, route)))
     + section("On the road", plan.on_the_road.map(job => job_row(job, route)))
+    + section("Spares to load", plan.spares().map((spare, total) => spare_row(spare, total)))
 }
 
 fn section(title: Str, rows: [List<Text>]) -> Text {
@@ -73,6 +74,8 @@ fn work_row(work: Work, route: Route) -> List<Text> {
 fn job_row(job: RoadJob, route: Route) -> List<Text> {
   ["  {leg_name(route, job.leg)}", task_name(job.task)]
 }
+
+fn spare_row(name: Str, total: Int) -> List<Text> { ["  {name}", total.with_commas()] }
 
 fn reason(work: Work, route: Route) -> Text {
   cause: Text = match work.cause {
