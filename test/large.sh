@@ -5,13 +5,14 @@ set -eu
 
 # 20 services, each inside the next, with 10 tasks each.
 awk 'BEGIN {
+  spares = "\"spares\": [{\"name\": \"rag\", \"count\": 1000}]"
   printf "{\"services\": ["
   for (s = 1; s <= 20; s++) {
     printf "%s{\"name\": \"s%d\", \"every\": {\"km\": 10000}, ", (s > 1 ? "," : ""), s
     if (s > 1) printf "\"includes\": [\"s%d\"], ", s - 1
     printf "\"tasks\": ["
     for (t = 1; t <= 10; t++)
-      printf "%s{\"name\": \"t%d.%d\", \"wear\": {\"dust\": 2}}", (t > 1 ? "," : ""), s, t
+      printf "%s{\"name\": \"t%d.%d\", \"wear\": {\"dust\": 2}, %s}", (t > 1 ? "," : ""), s, t, spares
     printf "]}"
   }
   print "]}"
@@ -30,12 +31,13 @@ awk 'BEGIN {
   print "]}"
 }' > logbook.json
 
-# Writes a route with this many legs of 1 km.
+# Writes a route with this many legs, each of this many km and ending at this stop.
 route() {
-  awk -v legs="$1" 'BEGIN {
+  awk -v legs="$1" -v km="$2" -v stop="$3" 'BEGIN {
+    date = "\"date\": \"2027-01-02\""
     printf "{\"departs\": \"2027-01-01\", \"legs\": ["
     for (leg = 1; leg <= legs; leg++)
-      printf "%s{\"date\": \"2027-01-02\", \"km\": 1, \"hours\": 0}\n", (leg > 1 ? "," : "")
+      printf "%s{%s, \"km\": %d, \"hours\": 0, \"stop\": %s}\n", (leg > 1 ? "," : ""), date, km, stop
     print "]}"
   }' > route.json
 }
@@ -44,12 +46,27 @@ route() {
 grep -q 'with 20,000,000 km in all' out
 test "$(grep -c ' 6,000 ' out)" = 200
 
-route 6000
+route 6000 1 null
 "$PROGRAM" plan schedule.json logbook.json route.json > out
 grep -qx CLEARED out
 
-route 6001
+route 6001 1 null
 code=0
 "$PROGRAM" plan schedule.json logbook.json route.json > out || code=$?
 test "$code" = 1
 test "$(grep -c 'overdue by leg 6001,' out)" = 200
+
+# Every task is done at every garage but the last.
+route 6001 6000 '"garage"'
+"$PROGRAM" plan schedule.json logbook.json route.json > out
+grep -qx 'CLEARED, provided that the work on the road is done' out
+test "$(grep -c '^  leg ' out)" = 1200000
+grep -qx '  rag  1,200,000,000' out
+
+# Each job has 10,000 stops to choose from.
+route 100000 1 '"garage"'
+code=0
+"$PROGRAM" plan schedule.json logbook.json route.json > out || code=$?
+test "$code" = 1
+test "$(grep -c '^  leg [1-9]0000,' out)" = 1800
+grep -qx '  rag  1,800,000' out
