@@ -77,14 +77,22 @@ pub fn Plan.spares(self) -> Map<Text, Int> {
   totals
 }
 
-// Whether the task is overdue by the end of the leg that has this index.
+// The wear that these legs add to the task, in ten-thousandths.
+spec fn km_on(task: Task, legs: [Leg]) -> Int {
+  legs.sum(leg => task.factors.wear_from(leg.trip).km.units)
+}
+
+spec fn hours_on(task: Task, legs: [Leg]) -> Int {
+  legs.sum(leg => task.factors.wear_from(leg.trip).hours.units)
+}
+
+// Whether the task is overdue by the end of the leg that has this index, with no work at stops.
 spec fn is_overdue_by(task: Task, start: Progress, legs: [Leg], leg: Int) -> Bool {
   0 <= leg < legs.size
     and exceeds(
       task.limits,
-      start.wear.km.units + legs[..leg + 1].sum(each => task.factors.wear_from(each.trip).km.units),
-      start.wear.hours.units
-        + legs[..leg + 1].sum(each => task.factors.wear_from(each.trip).hours.units),
+      start.wear.km.units + km_on(task, legs[..leg + 1]),
+      start.wear.hours.units + hours_on(task, legs[..leg + 1]),
       time.days_between(start.done_on, legs[leg].trip.date),
     )
 }
@@ -123,10 +131,7 @@ spec fn comes_home(task: Task, start: Progress, legs: [Leg]) -> Bool {
 
 // Whether the task's wear can still be counted at the end of these legs.
 spec fn has_room_for(task: Task, progress: Progress?, legs: [Leg]) -> Bool {
-  (progress?.wear else Wear {}).has_room_for(
-    legs.sum(each => task.factors.wear_from(each.trip).km.units),
-    legs.sum(each => task.factors.wear_from(each.trip).hours.units),
-  )
+  (progress?.wear else Wear {}).has_room_for(km_on(task, legs), hours_on(task, legs))
 }
 
 pub fn plan(vehicle: Vehicle, route: Route) -> Plan fails Problem {
@@ -221,14 +226,14 @@ data Needs { work: Work? = none, jobs: List<Size> = [] }
 
 fn needs_of(task: Task, progress: Progress?, route: Route) -> Needs {
   cause = cause_for(task, progress, route) else return Needs {}
-  match course_for(task, Progress { done_on: route.departs }, route.legs) {
+  match course_for(task, Progress { done_on: route.departs }, route) {
     :overdue_on(leg) => Needs { work: Work { task, cause, overdue_anyway_on: leg } }
     :jobs(jobs_if_done) => {
       // The workshop does the task only if stops can't, or if that saves a job on the road. As it
       // stands it needs at least one.
       if jobs_if_done.size > 0
           and progress is some(start)
-          and course_for(task, start, route.legs) is :jobs(jobs)
+          and course_for(task, start, route) is :jobs(jobs)
           and jobs.size <= jobs_if_done.size {
         return Needs { jobs }
       }
@@ -262,11 +267,8 @@ fn first_overdue_leg(task: Task, start: Progress, legs: [Leg]) -> Size? {
   var progress = start
   for at, leg in legs {
     invariant progress.done_on == start.done_on
-    invariant progress.wear.km.units
-      == start.wear.km.units + legs[..at].sum(each => task.factors.wear_from(each.trip).km.units)
-    invariant progress.wear.hours.units
-      == start.wear.hours.units
-        + legs[..at].sum(each => task.factors.wear_from(each.trip).hours.units)
+    invariant progress.wear.km.units == start.wear.km.units + km_on(task, legs[..at])
+    invariant progress.wear.hours.units == start.wear.hours.units + hours_on(task, legs[..at])
 
     progress = task.after_trip(progress, leg.trip)
     if task.standing(progress, leg.trip.date) is :overdue { return at }

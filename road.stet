@@ -1,6 +1,63 @@
-// Where one task is done on the road.
+// Where one task is done on the road. A job is given by the index of the leg that it follows.
 
 part of departure
+
+// In place of a job, this says that the task hasn't been done since the vehicle left.
+const no_job = -1
+
+spec fn can_be_done(task: Task, legs: [Leg], job: Int) -> Bool {
+  0 <= job < legs.size and (legs[job].stop == :garage or (legs[job].stop == :camp and task.in_camp))
+}
+
+// Whether the task is overdue by the end of the leg, if this was its last job.
+spec fn is_overdue_after(task: Task, start: Progress, legs: [Leg], job: Int, leg: Int) -> Bool {
+  if job == no_job { return is_overdue_by(task, start, legs, leg) }
+  0 <= job < leg < legs.size
+    and exceeds(
+      task.limits,
+      km_on(task, legs[..leg + 1]) - km_on(task, legs[..job + 1]),
+      hours_on(task, legs[..leg + 1]) - hours_on(task, legs[..job + 1]),
+      time.days_between(legs[job].trip.date, legs[leg].trip.date),
+    )
+}
+
+// The last stop that can do the task before this leg begins.
+spec fn last_stop(task: Task, legs: [Leg], leg: Int) -> Int {
+  claim result == no_job or (result < leg and can_be_done(task, legs, result))
+  claim every later in result + 1..leg { not can_be_done(task, legs, later) }
+
+  if leg <= 0 { return no_job }
+  if can_be_done(task, legs, leg - 1) { leg - 1 } else { last_stop(task, legs, leg - 1) }
+}
+
+// Whether the task is overdue by the end of the leg even if it's done at every stop that can do it.
+spec fn is_overdue_anyway(task: Task, start: Progress, legs: [Leg], leg: Int) -> Bool {
+  is_overdue_after(task, start, legs, last_stop(task, legs, leg), leg)
+}
+
+spec fn gets_round(task: Task, start: Progress, legs: [Leg]) -> Bool {
+  every leg in 0..legs.size { not is_overdue_anyway(task, start, legs, leg) }
+}
+
+// Whether this is the first leg on which the task is overdue anyway, or else there's no such leg.
+spec fn is_first_overdue_anyway(task: Task, start: Progress, legs: [Leg], first: Size?) -> Bool {
+  (if first is some(leg) { is_overdue_anyway(task, start, legs, leg) } else { true })
+    and every leg in 0..(first else legs.size) { not is_overdue_anyway(task, start, legs, leg) }
+}
+
+// The jobs for this many legs. Before any leg that would leave the task overdue, it's done at the
+// last stop that can do it.
+spec fn latest_jobs(task: Task, start: Progress, legs: [Leg], count: Int) -> [Int] {
+  if count <= 0 { return [] }
+  earlier = latest_jobs(task, start, legs, count - 1)
+  if is_overdue_after(task, start, legs, last_job(earlier), count - 1) {
+    earlier + [last_stop(task, legs, count - 1)]
+  } else {
+    earlier
+  }
+}
+
+spec fn last_job(jobs: [Int]) -> Int { jobs.last() else no_job }
 
 // The legs at whose ends a task is done, or else the first on which no stop can save it.
 type Course = jobs(legs: List<Size>) | overdue_on(leg: Size)
@@ -17,9 +74,39 @@ fn Leg.can_do(self, task: Task) -> Bool {
 data Fallback { leg: Size, progress: Progress }
 
 // Puts off each job to the last stop that can do it before the task would be overdue.
-fn course_for(task: Task, start: Progress, legs: [Leg]) -> Course {
+fn course_for(task: Task, start: Progress, route: Route) -> Course {
+  proved require start.done_on <= route.departs
+
+  spec legs = route.legs
+  claim if has_room_for(task, start, legs) { succeeds }
+  claim if succeeds and result is :jobs(jobs) {
+    gets_round(task, start, legs) and jobs == latest_jobs(task, start, legs, legs.size)
+  }
+
+  claim if succeeds and result is :overdue_on(leg) {
+    leg < legs.size and is_first_overdue_anyway(task, start, legs, leg)
+  }
+
   var jobs = List<Size>(), progress = start, fallback: Fallback? = none
-  for at, leg in legs {
+  for at, leg in route.legs {
+    invariant jobs == latest_jobs(task, start, legs, at)
+    invariant no_job <= last_job(jobs) <= last_stop(task, legs, at)
+    invariant has_driven_since(task, start, legs[..at], last_job(jobs), progress)
+    invariant match fallback {
+      none => last_stop(task, legs, at) == no_job
+      some(stop) => last_stop(task, legs, at) == stop.leg
+        and has_driven_since(task, start, legs[..at], stop.leg, stop.progress)
+    }
+
+    invariant every earlier in 0..at { not is_overdue_anyway(task, start, legs, earlier) }
+
+    proof later_job_lasts_longer(task, start, route, last_job(jobs), last_stop(task, legs, at), at)
+    proof wear_rises(task, legs, at + 1, legs.size)
+    proof wear_rises(task, legs, last_job(jobs) + 1, last_stop(task, legs, at) + 1)
+    prove km_on(task, legs[..at + 1])
+      == km_on(task, legs[..at]) + task.factors.wear_from(leg.trip).km.units
+    prove hours_on(task, legs[..at + 1])
+      == hours_on(task, legs[..at]) + task.factors.wear_from(leg.trip).hours.units
     progress = task.after_trip(progress, leg.trip)
     if edit fallback is some(stop) { stop.progress = task.after_trip(stop.progress, leg.trip) }
     if task.standing(progress, leg.trip.date) is :overdue {
@@ -35,4 +122,57 @@ fn course_for(task: Task, start: Progress, legs: [Leg]) -> Course {
   }
 
   :jobs(jobs)
+}
+
+// Whether this is how the task stands after these legs, if this was its last job.
+spec fn has_driven_since(
+  task: Task,
+  start: Progress,
+  legs: [Leg],
+  job: Int,
+  now: Progress,
+) -> Bool {
+  if job == no_job {
+    return now.done_on == start.done_on
+      and now.wear.km.units == start.wear.km.units + km_on(task, legs)
+      and now.wear.hours.units == start.wear.hours.units + hours_on(task, legs)
+  }
+
+  0 <= job < legs.size
+    and now.done_on == legs[job].trip.date
+    and now.wear.km.units == km_on(task, legs) - km_on(task, legs[..job + 1])
+    and now.wear.hours.units == hours_on(task, legs) - hours_on(task, legs[..job + 1])
+}
+
+proof fn dates_rise(route: Route, first: Int, second: Int) {
+  require 0 <= first <= second < route.legs.size
+
+  claim route.departs <= route.legs[first].trip.date <= route.legs[second].trip.date
+
+  if second > 0 { dates_rise(route, min(first, second - 1), second - 1) }
+}
+
+proof fn wear_rises(task: Task, legs: [Leg], fewer: Int, more: Int) {
+  require 0 <= fewer <= more <= legs.size
+
+  claim 0 <= km_on(task, legs[..fewer]) <= km_on(task, legs[..more])
+  claim 0 <= hours_on(task, legs[..fewer]) <= hours_on(task, legs[..more])
+}
+
+proof fn later_job_lasts_longer(
+  task: Task,
+  start: Progress,
+  route: Route,
+  early: Int,
+  late: Int,
+  leg: Int,
+) {
+  require start.done_on <= route.departs, no_job <= early <= late < leg < route.legs.size
+
+  claim if is_overdue_after(task, start, route.legs, late, leg) {
+    is_overdue_after(task, start, route.legs, early, leg)
+  }
+
+  wear_rises(task, route.legs, early + 1, late + 1)
+  if late >= 0 { dates_rise(route, max(early, 0), late) }
 }
