@@ -119,6 +119,45 @@ spec fn is_explained(cause: Cause, task: Task, progress: Progress?, route: Route
   cause is :overdue_on(leg) and is_first_overdue(task, start, route.legs, leg)
 }
 
+spec fn gets_round_if_done(task: Task, route: Route) -> Bool {
+  gets_round(task, Progress { done_on: route.departs }, route.legs)
+}
+
+spec fn jobs_from(task: Task, start: Progress, route: Route) -> [Int] {
+  if gets_round(task, start, route.legs) {
+    latest_jobs(task, start, route.legs, route.legs.size)
+  } else {
+    []
+  }
+}
+
+// The four grounds for doing a task before departure.
+spec fn is_for_workshop(task: Task, progress: Progress?, route: Route) -> Bool {
+  start = progress else return true
+  task.standing(start, route.departs) is :overdue
+    or not gets_round(task, start, route.legs)
+    or jobs_from(task, Progress { done_on: route.departs }, route).size
+      < jobs_from(task, start, route).size
+}
+
+// How the task stands at departure, once any work that's listed for it is done.
+spec fn leaves_with(task: Task, progress: Progress?, route: Route) -> Progress {
+  if progress is some(start) and not is_for_workshop(task, progress, route) { return start }
+  Progress { done_on: route.departs }
+}
+
+spec fn planned_jobs(task: Task, progress: Progress?, route: Route) -> [Int] {
+  jobs_from(task, leaves_with(task, progress, route), route)
+}
+
+// Whether the task is for the workshop, with the right cause and the right legs.
+spec fn is_called_for(work: Work, progress: Progress?, route: Route) -> Bool {
+  fresh = Progress { done_on: route.departs }
+  is_for_workshop(work.task, progress, route)
+    and is_explained(work.cause, work.task, progress, route)
+    and is_first_overdue_anyway(work.task, fresh, route.legs, work.overdue_anyway_on)
+}
+
 spec fn comes_home(task: Task, start: Progress, legs: [Leg]) -> Bool {
   last = legs.last() else return true
   not exceeds(
@@ -134,6 +173,43 @@ spec fn has_room_for(task: Task, progress: Progress?, legs: [Leg]) -> Bool {
   (progress?.wear else Wear {}).has_room_for(km_on(task, legs), hours_on(task, legs))
 }
 
+// These two say what's listed for the first `count` of the vehicle's tasks.
+spec fn lists_the_work(vehicle: Vehicle, route: Route, count: Int, listed: [Work]) -> Bool {
+  tasks = vehicle.schedule.tasks
+  0 <= count <= tasks.size
+    and (every i in 0..count {
+      if is_for_workshop(tasks[i], vehicle.progress[i], route) {
+        any work in listed { work.task == tasks[i] }
+      }
+    })
+    and every work in listed {
+      any i in 0..count {
+        tasks[i] == work.task and is_called_for(work, vehicle.progress[i], route)
+      }
+    }
+}
+
+spec fn lists_the_jobs(vehicle: Vehicle, route: Route, count: Int, listed: [RoadJob]) -> Bool {
+  tasks = vehicle.schedule.tasks
+  0 <= count <= tasks.size
+    and (every i in 0..count {
+      every leg in jobs_of(vehicle, route, i) {
+        any job in listed { job.leg == leg and job.task.value == tasks[i] }
+      }
+    })
+    and (every job in listed {
+      any i in 0..count {
+        tasks[i] == job.task.value and jobs_of(vehicle, route, i).has(job.leg)
+      }
+    })
+    and listed.size == range_list(0, count).sum(i => jobs_of(vehicle, route, i).size)
+}
+
+spec fn jobs_of(vehicle: Vehicle, route: Route, i: Int) -> [Int] {
+  task = vehicle.schedule.tasks.get(i) else return []
+  planned_jobs(task, vehicle.progress[i], route)
+}
+
 pub fn plan(vehicle: Vehicle, route: Route) -> Plan fails Problem {
   spec tasks = vehicle.schedule.tasks
 
@@ -146,15 +222,22 @@ pub fn plan(vehicle: Vehicle, route: Route) -> Plan fails Problem {
       or any i in 0..tasks.size { not has_room_for(tasks[i], vehicle.progress[i], route.legs) }
   }
 
-  // The vehicle is cleared if and only if every mandatory task lasts the whole route.
+  // The vehicle may leave if and only if no mandatory task is for the workshop.
+  claim if succeeds {
+    result.verdict.is_cleared() == every i, task in tasks {
+      if task.is_mandatory { not is_for_workshop(task, vehicle.progress[i], route) }
+    }
+  }
+
+  // It's cleared outright if and only if every mandatory task lasts the whole route.
   claim if succeeds {
     (result.verdict is :cleared) == every i, task in tasks {
       if task.is_mandatory { lasts(task, vehicle.progress[i], route) }
     }
   }
 
-  // However terrain is weighed, no cleared vehicle comes home past a limit in plain km, hours or
-  // days.
+  // However terrain is weighed, no vehicle that's cleared outright comes home past a limit in plain
+  // km, hours or days.
   claim if succeeds and result.verdict is :cleared {
     every i, task in tasks {
       if task.is_mandatory {
@@ -163,8 +246,8 @@ pub fn plan(vehicle: Vehicle, route: Route) -> Plan fails Problem {
     }
   }
 
-  // Nor does it leave with a mandatory task that's overdue already.
-  claim if succeeds and result.verdict is :cleared {
+  // No vehicle leaves with a mandatory task that's overdue already.
+  claim if succeeds and result.verdict.is_cleared() {
     every i, task in tasks {
       if task.is_mandatory and vehicle.progress[i] is some(start) {
         task.standing(start, route.departs) is not :overdue
@@ -172,33 +255,42 @@ pub fn plan(vehicle: Vehicle, route: Route) -> Plan fails Problem {
     }
   }
 
-  // Every task that wouldn't last is listed with the reason, and no other is listed.
+  // Every task that's for the workshop is listed with the reason, and no other is listed.
+  claim if succeeds { lists_the_work(vehicle, route, tasks.size, result.work) }
+
+  // The route is called too long if and only if a mandatory task can't get round.
   claim if succeeds {
-    every i, task in tasks {
-      lasts(task, vehicle.progress[i], route) or any work in result.work { work.task == task }
-    }
+    (result.verdict is :route_too_long)
+      == any task in tasks { task.is_mandatory and not gets_round_if_done(task, route) }
+  }
+
+  // The jobs on the road are just those that each task needs alone, in order of leg.
+  claim if succeeds {
+    lists_the_jobs(vehicle, route, tasks.size, result.on_the_road)
   }
 
   claim if succeeds {
-    every work in result.work {
-      any i in 0..tasks.size {
-        tasks[i] == work.task
-          and not lasts(tasks[i], vehicle.progress[i], route)
-          and is_explained(work.cause, work.task, vehicle.progress[i], route)
-      }
+    every i in 1..result.on_the_road.size {
+      result.on_the_road[i - 1].leg <= result.on_the_road[i].leg
     }
   }
 
-  // Doing the work is enough, unless the plan says that the route is too long.
+  // No driver is asked to do a job where there's no stop, or a garage's job in a camp.
   claim if succeeds {
-    (result.verdict is :route_too_long) == any work in result.work {
-      work.task.is_mandatory and not lasts_if_done(work.task, route)
-    }
+    every job in result.on_the_road { can_be_done(job.task, route.legs, job.leg) }
   }
 
   vehicle.check_not_past(route.departs)
   var work = List<Work>(), on_the_road = List<RoadJob>()
   for i, task in vehicle.schedule.tasks {
+    invariant lists_the_work(vehicle, route, i, work)
+    invariant lists_the_jobs(vehicle, route, i, on_the_road)
+    invariant (work.any(item => item.task.is_mandatory)
+        or on_the_road.any(job => job.task.is_mandatory))
+      == any j in 0..i {
+        tasks[j].is_mandatory and not lasts(tasks[j], vehicle.progress[j], route)
+      }
+
     needs = needs_of(task, vehicle.progress[i], route) catch TooMuchWear(_) {
       fail Problem.too_large
     }
@@ -225,6 +317,35 @@ fn verdict_for(work: [Work], on_the_road: [RoadJob]) -> Verdict {
 data Needs { work: Work? = none, jobs: List<Size> = [] }
 
 fn needs_of(task: Task, progress: Progress?, route: Route) -> Needs {
+  proved require if progress is some(start) { start.done_on <= route.departs }
+
+  claim if has_room_for(task, progress, route.legs) { succeeds }
+  claim if succeeds {
+    (result.work is not none) == is_for_workshop(task, progress, route)
+  }
+
+  claim if succeeds and result.work is some(work) {
+    work.task == task and is_called_for(work, progress, route)
+  }
+
+  claim if succeeds {
+    gets_round_if_done(task, route) == (result.work?.overdue_anyway_on is none)
+  }
+
+  claim if succeeds { result.jobs == planned_jobs(task, progress, route) }
+  claim if succeeds {
+    every job in result.jobs { can_be_done(task, route.legs, job) }
+  }
+
+  claim if succeeds {
+    (result.work is none and result.jobs.is_empty()) == lasts(task, progress, route)
+  }
+
+  claim if succeeds and lasts(task, progress, route) {
+    progress is some(start) and comes_home(task, start, route.legs)
+  }
+
+  proof progress_is_no_help(task, progress, route)
   cause = cause_for(task, progress, route) else return Needs {}
   match course_for(task, Progress { done_on: route.departs }, route) {
     :overdue_on(leg) => Needs { work: Work { task, cause, overdue_anyway_on: leg } }

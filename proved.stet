@@ -30,20 +30,30 @@ internal fn listed_work_is_enough(take vehicle: Vehicle, route: Route, extra: Li
   log_job(edit vehicle, route.departs, required + extra)
 
   prove every i, task in tasks {
-    if task.is_mandatory and not lasts(task, before.progress[i], route) {
+    if task.is_mandatory and is_for_workshop(task, before.progress[i], route) {
       vehicle.progress[i] == fresh
     }
   }
 
-  // Extra work does no harm, since a task that would have lasted also lasts if it's done.
+  // Extra work does no harm, since a task that would have got round also does if it's done.
   prove every i, task in tasks {
-    if lasts(task, before.progress[i], route) { lasts_if_done(task, route) }
+    if not is_for_workshop(task, before.progress[i], route) { gets_round_if_done(task, route) }
+  } by {
+    progress_is_no_help(task, before.progress[i], route)
+  }
+
+  prove every task in tasks {
+    is_for_workshop(task, fresh, route) == not gets_round_if_done(task, route)
   }
 
   prove if can_be_planned(before, route) { can_be_planned(vehicle, route) }
 
   second = plan(vehicle, route)
-  second.verdict == if first.verdict is :route_too_long { :route_too_long } else { :cleared }
+  if first.verdict is :route_too_long {
+    second.verdict is :route_too_long
+  } else {
+    second.verdict.is_cleared()
+  }
 }
 
 fn log_job(edit vehicle: Vehicle, date: Date, take done: List<Text>) {
@@ -79,14 +89,16 @@ internal fn cleared_vehicle_lasts(take vehicle: Vehicle, route: Route) -> Bool {
     invariant identical(vehicle.schedule, before.schedule)
     invariant every i, task in vehicle.schedule.tasks {
       if before.progress[i] is some(start) {
-        vehicle.progress[i] is some(now) and has_driven(task, start, route.legs[..at], now)
+        vehicle.progress[i] is some(now)
+          and has_driven_since(task, start, route.legs[..at], no_job, now)
       }
     }
 
     vehicle.record(:trip(leg.trip))
     prove every i, task in vehicle.schedule.tasks {
       if before.progress[i] is some(start) {
-        vehicle.progress[i] is some(now) and has_driven(task, start, route.legs[..at + 1], now)
+        vehicle.progress[i] is some(now)
+          and has_driven_since(task, start, route.legs[..at + 1], no_job, now)
       }
     }
 
@@ -102,14 +114,6 @@ internal fn cleared_vehicle_lasts(take vehicle: Vehicle, route: Route) -> Bool {
   }
 
   true
-}
-
-spec fn has_driven(task: Task, start: Progress, legs: [Leg], now: Progress) -> Bool {
-  now.done_on == start.done_on
-    and now.wear.km.units
-      == start.wear.km.units + legs.sum(each => task.factors.wear_from(each.trip).km.units)
-    and now.wear.hours.units
-      == start.wear.hours.units + legs.sum(each => task.factors.wear_from(each.trip).hours.units)
 }
 
 // Between jobs, each task gains the hours of the trips, and one more for each 25 km that the
@@ -145,4 +149,56 @@ spec fn trip_hours(task: Task, entries: [Entry]) -> Int {
   entries.sum(entry => {
     if entry is :trip(trip) { task.factors.wear_from(trip).hours.units } else { 0 }
   })
+}
+
+// With no stops, a plan lists just the tasks that wouldn't last, and has no work on the road.
+pub proof fn route_without_stops_is_planned_whole(vehicle: Vehicle, route: Route) {
+  require every leg in route.legs { leg.stop is none }
+
+  spec tasks = vehicle.schedule.tasks
+  spec fresh = Progress { done_on: route.departs }
+  claim if plan(vehicle, route) returns planned {
+    planned.on_the_road.is_empty() and planned.verdict is not :cleared_with_road_work
+  }
+
+  claim if plan(vehicle, route) returns planned {
+    every i, task in tasks {
+      lasts(task, vehicle.progress[i], route) or any work in planned.work { work.task == task }
+    }
+  }
+
+  claim if plan(vehicle, route) returns planned {
+    every work in planned.work {
+      is_first_overdue(work.task, fresh, route.legs, work.overdue_anyway_on)
+        and any i in 0..tasks.size {
+          tasks[i] == work.task and not lasts(tasks[i], vehicle.progress[i], route)
+        }
+    }
+  }
+
+  claim if plan(vehicle, route) returns planned {
+    (planned.verdict is :route_too_long) == any work in planned.work {
+      work.task.is_mandatory and not lasts_if_done(work.task, route)
+    }
+  }
+
+  prove every i, task in tasks {
+    is_for_workshop(task, vehicle.progress[i], route) == not lasts(task, vehicle.progress[i], route)
+      and gets_round_if_done(task, route) == lasts_if_done(task, route)
+  } by {
+    stops_make_no_difference(task, vehicle.progress[i], route)
+  }
+}
+
+proof fn stops_make_no_difference(task: Task, progress: Progress?, route: Route) {
+  require every leg in route.legs { leg.stop is none }
+
+  claim is_for_workshop(task, progress, route) == not lasts(task, progress, route)
+  claim gets_round_if_done(task, route) == lasts_if_done(task, route)
+
+  prove every leg in 0..route.legs.size { last_stop(task, route.legs, leg) == no_job }
+
+  if progress is some(start) and task.standing(start, route.departs) is :overdue {
+    overdue_task_cannot_get_round(task, start, route)
+  }
 }

@@ -48,6 +48,8 @@ spec fn is_first_overdue_anyway(task: Task, start: Progress, legs: [Leg], first:
 // The jobs for this many legs. Before any leg that would leave the task overdue, it's done at the
 // last stop that can do it.
 spec fn latest_jobs(task: Task, start: Progress, legs: [Leg], count: Int) -> [Int] {
+  claim (result.size == 0) == every leg in 0..count { not is_overdue_by(task, start, legs, leg) }
+
   if count <= 0 { return [] }
   earlier = latest_jobs(task, start, legs, count - 1)
   if is_overdue_after(task, start, legs, last_job(earlier), count - 1) {
@@ -175,4 +177,73 @@ proof fn later_job_lasts_longer(
 
   wear_rises(task, route.legs, early + 1, late + 1)
   if late >= 0 { dates_rise(route, max(early, 0), late) }
+}
+
+proof fn fresh_task_lasts_longer(task: Task, start: Progress, route: Route) {
+  require start.done_on <= route.departs
+
+  spec fresh = Progress { done_on: route.departs }
+  claim every leg in 0..route.legs.size {
+    if is_overdue_by(task, fresh, route.legs, leg) { is_overdue_by(task, start, route.legs, leg) }
+  }
+
+  claim if gets_round(task, start, route.legs) { gets_round(task, fresh, route.legs) }
+}
+
+proof fn lasting_task_gets_round(task: Task, start: Progress, route: Route) {
+  require start.done_on <= route.departs
+
+  claim if lasts(task, start, route) { gets_round(task, start, route.legs) }
+
+  prove every leg in 0..route.legs.size {
+    if is_overdue_anyway(task, start, route.legs, leg) {
+      is_overdue_by(task, start, route.legs, leg)
+    }
+  } by {
+    later_job_lasts_longer(task, start, route, no_job, last_stop(task, route.legs, leg), leg)
+  }
+}
+
+proof fn overdue_task_cannot_get_round(task: Task, start: Progress, route: Route) {
+  require task.standing(start, route.departs) is :overdue
+
+  claim not gets_round(task, start, route.legs)
+
+  dates_rise(route, 0, 0)
+  wear_rises(task, route.legs, 0, 1)
+  prove is_overdue_anyway(task, start, route.legs, 0)
+}
+
+// A task that gets round is never done at the wrong place.
+proof fn latest_jobs_can_be_done(task: Task, start: Progress, legs: [Leg], count: Int) {
+  require gets_round(task, start, legs), 0 <= count <= legs.size
+
+  claim every job in latest_jobs(task, start, legs, count) { can_be_done(task, legs, job) }
+}
+
+proof fn progress_is_no_help(task: Task, progress: Progress?, route: Route) {
+  require if progress is some(start) { start.done_on <= route.departs }
+
+  claim if progress is some(start) and gets_round(task, start, route.legs) {
+    gets_round_if_done(task, route) and task.standing(start, route.departs) is not :overdue
+  }
+
+  claim if progress is some(start) and lasts(task, start, route) {
+    gets_round(task, start, route.legs)
+  }
+
+  claim every job in planned_jobs(task, progress, route) { can_be_done(task, route.legs, job) }
+
+  if progress is some(start) {
+    fresh_task_lasts_longer(task, start, route)
+    lasting_task_gets_round(task, start, route)
+    if task.standing(start, route.departs) is :overdue {
+      overdue_task_cannot_get_round(task, start, route)
+    }
+  }
+
+  leaving = leaves_with(task, progress, route)
+  if gets_round(task, leaving, route.legs) {
+    latest_jobs_can_be_done(task, leaving, route.legs, route.legs.size)
+  }
 }
