@@ -247,3 +247,24 @@ proof fn progress_is_no_help(task: Task, progress: Progress?, route: Route) {
     latest_jobs_can_be_done(task, leaving, route.legs, route.legs.size)
   }
 }
+
+// Whether these jobs, in any order, keep the task from being overdue by the end of the leg.
+spec fn is_saved_by(task: Task, start: Progress, legs: [Leg], jobs: [Int], leg: Int) -> Bool {
+  not is_overdue_by(task, start, legs, leg) or any job in jobs {
+    0 <= job < leg and not is_overdue_after(task, start, legs, job, leg)
+  }
+}
+
+proof fn latest_jobs_are_enough(task: Task, start: Progress, legs: [Leg], count: Int) {
+  require gets_round(task, start, legs), 0 <= count <= legs.size
+
+  spec jobs = latest_jobs(task, start, legs, count)
+  claim no_job <= last_job(jobs) < count
+  claim every leg in 0..count { is_saved_by(task, start, legs, jobs, leg) }
+
+  if count > 0 {
+    latest_jobs_are_enough(task, start, legs, count - 1)
+    prove not is_overdue_anyway(task, start, legs, count - 1)
+    prove is_saved_by(task, start, legs, jobs, count - 1)
+  }
+}
