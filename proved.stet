@@ -299,6 +299,29 @@ spec fn trip_hours(task: Task, entries: [Entry]) -> Int {
   })
 }
 
+// No other choice of stops gets a task round with fewer jobs than were planned, whether or not it's
+// done before departure. So if any choice gets it round, the plan doesn't say that it can't.
+pub proof fn no_task_needs_fewer_jobs(
+  task: Task,
+  progress: Progress?,
+  route: Route,
+  start: Progress,
+  other: [Int],
+) {
+  require if progress is some(known) { known.done_on <= route.departs }
+  require start == Progress { done_on: route.departs } or start == progress
+  require is_way_round(task, start, route.legs, other)
+
+  claim gets_round_if_done(task, route)
+  claim planned_jobs(task, progress, route).size <= other.size
+
+  spec fresh = Progress { done_on: route.departs }
+  fresh_task_lasts_longer(task, start, route)
+  prove is_way_round(task, fresh, route.legs, other)
+  way_round_is_found(task, fresh, route, other)
+  latest_jobs_are_fewest(task, fresh, route, other, route.legs.size)
+}
+
 // With no stops, a plan lists just the tasks that wouldn't last, and has no work on the road.
 pub proof fn route_without_stops_is_planned_whole(vehicle: Vehicle, route: Route) {
   require every leg in route.legs { leg.stop is none }
