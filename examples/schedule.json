@@ -4,8 +4,9 @@
       "name": "bush check",
       "every": {"km": 3000, "days": 45},
       "tasks": [
-        {"name": "grease driveline", "wear": {"dust": 1.25, "crossing_km": 100}},
-        {"name": "torque suspension", "wear": {"corrugation": 1.5}}
+        {"name": "grease driveline", "wear": {"dust": 1.25, "crossing_km": 100}, "in_camp": true,
+         "spares": [{"name": "grease cartridge", "count": 2}]},
+        {"name": "torque suspension", "wear": {"corrugation": 1.5}, "in_camp": true}
       ]
     },
     {
@@ -14,7 +15,8 @@
       "includes": ["bush check"],
       "tasks": [
         {"name": "engine oil", "every": {"hours": 250}, "wear": {"dust": 1.25}},
-        {"name": "air filter", "wear": {"dust": 2.5}}
+        {"name": "air filter", "wear": {"dust": 2.5}, "in_camp": true,
+         "spares": [{"name": "filter element", "count": 1}]}
       ]
     },
     {

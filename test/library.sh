@@ -17,6 +17,7 @@ import safari/service_due/vehicle { Job }
 const schedule_json: [u8] = embed "schedule.json"
 const logbook_json: [u8] = embed "logbook.json"
 const route_json: [u8] = embed "route.json"
+const circuit_json: [u8] = embed "route_with_stops.json"
 
 fn main() {
   schedule = service_due.read_schedule(schedule_json)
@@ -32,6 +33,16 @@ fn main() {
 
   cruiser.record(:job(Job { date: route.departs, done }))
   Console.print(departure.plan(cruiser, route).verdict.name)
+
+  circuit = service_due.read_route(circuit_json)
+  cruiser.record(:job(Job { date: circuit.departs, done: ["major"] }))
+  long_plan = departure.plan(cruiser, circuit)
+  Console.print("{long_plan.verdict.name}: {long_plan.verdict.is_cleared()}")
+  for job in long_plan.on_the_road {
+    Console.print("{job.task.name} at {circuit.legs[job.leg].trip.place}")
+  }
+
+  for name, total in long_plan.spares() { Console.print("load {total} {name}") }
 }
 END
 
@@ -43,4 +54,10 @@ minor is due on 2027-05-30
 major is due on 2027-01-20
 work_needed: grease driveline, torque suspension, air filter, axle oil
 cleared
+cleared_with_road_work: true
+grease driveline at Seronera
+torque suspension at Kogatende
+air filter at Kogatende
+load 2 grease cartridge
+load 1 filter element
 END
