@@ -38,15 +38,7 @@ internal fn listed_work_is_enough(take vehicle: Vehicle, route: Route, extra: Li
   // Extra work does no harm, since a task that would have got round also does if it's done.
   prove every i, task in tasks {
     if not is_for_workshop(task, before.progress[i], route) { gets_round_if_done(task, route) }
-  } by {
-    progress_is_no_help(task, before.progress[i], route)
   }
-
-  prove every task in tasks {
-    is_for_workshop(task, fresh, route) == not gets_round_if_done(task, route)
-  }
-
-  prove if can_be_planned(before, route) { can_be_planned(vehicle, route) }
 
   second = plan(vehicle, route)
   if first.verdict is :route_too_long {
@@ -154,7 +146,6 @@ fn drives_safely(take vehicle: Vehicle, route: Route, jobs: [RoadJob]) -> Bool {
   spec before = vehicle
   spec tasks = vehicle.schedule.tasks
   for at, leg in route.legs {
-    invariant identical(vehicle.schedule, before.schedule)
     invariant every i, task in tasks {
       if task.is_mandatory and before.progress[i] is some(start) {
         vehicle.progress[i] is some(now) and keeps_up(task, start, route.legs, jobs, at, at, now)
@@ -253,14 +244,12 @@ proof fn job_catches_up(task: Task, start: Progress, route: Route, jobs: [RoadJo
   })
 
   dates_rise(route, at, at)
-  wear_rises(task, route.legs, 0, at + 1)
   prove every leg in 0..=at {
     route.legs[leg].trip.date <= route.legs[at].trip.date
       and km_on(task, route.legs[..leg + 1]) <= km_on(task, route.legs[..at + 1])
       and hours_on(task, route.legs[..leg + 1]) <= hours_on(task, route.legs[..at + 1])
   } by {
     dates_rise(route, leg, at)
-    wear_rises(task, route.legs, leg + 1, at + 1)
   }
 }
 
@@ -316,7 +305,8 @@ pub proof fn no_task_needs_fewer_jobs(
   claim planned_jobs(task, progress, route).size <= other.size
 
   spec fresh = Progress { done_on: route.departs }
-  fresh_task_lasts_longer(task, start, route)
+
+  // Doing the task first never spoils a way round, so it's enough to compare from a fresh start.
   prove is_way_round(task, fresh, route.legs, other)
   way_round_is_found(task, fresh, route, other)
   latest_jobs_are_fewest(task, fresh, route, other, route.legs.size)

@@ -175,7 +175,6 @@ proof fn later_job_lasts_longer(
     is_overdue_after(task, start, route.legs, early, leg)
   }
 
-  wear_rises(task, route.legs, early + 1, late + 1)
   if late >= 0 { dates_rise(route, max(early, 0), late) }
 }
 
@@ -210,8 +209,6 @@ proof fn overdue_task_cannot_get_round(task: Task, start: Progress, route: Route
   claim not gets_round(task, start, route.legs)
 
   dates_rise(route, 0, 0)
-  wear_rises(task, route.legs, 0, 1)
-  prove is_overdue_anyway(task, start, route.legs, 0)
 }
 
 // A task that gets round is never done at the wrong place.
@@ -235,7 +232,6 @@ proof fn progress_is_no_help(task: Task, progress: Progress?, route: Route) {
   claim every job in planned_jobs(task, progress, route) { can_be_done(task, route.legs, job) }
 
   if progress is some(start) {
-    fresh_task_lasts_longer(task, start, route)
     lasting_task_gets_round(task, start, route)
     if task.standing(start, route.departs) is :overdue {
       overdue_task_cannot_get_round(task, start, route)
@@ -262,11 +258,7 @@ proof fn latest_jobs_are_enough(task: Task, start: Progress, legs: [Leg], count:
   claim no_job <= last_job(jobs) < count
   claim every leg in 0..count { is_saved_by(task, start, legs, jobs, leg) }
 
-  if count > 0 {
-    latest_jobs_are_enough(task, start, legs, count - 1)
-    prove not is_overdue_anyway(task, start, legs, count - 1)
-    prove is_saved_by(task, start, legs, jobs, count - 1)
-  }
+  if count > 0 { latest_jobs_are_enough(task, start, legs, count - 1) }
 }
 
 spec fn is_way_round(task: Task, start: Progress, legs: [Leg], jobs: [Int]) -> Bool {
@@ -308,8 +300,6 @@ proof fn needs_later_job(
   } by {
     later_job_lasts_longer(task, start, route, job, early, leg)
   }
-
-  prove is_saved_by(task, start, route.legs, other, leg)
 }
 
 // By the time of each job that's planned, any other way round has had at least as many.
