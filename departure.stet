@@ -2,7 +2,7 @@
 
 pub module
 
-part proved, road
+part proved, road, road_lemmas
 
 import format
 import json { Json }
@@ -372,7 +372,7 @@ fn needs_of(task: Task, progress: Progress?, route: Route) -> Needs {
     progress is some(start) and comes_home(task, start, route.legs)
   }
 
-  proof progress_is_no_help(task, progress, route)
+  proof facts_about_needs(task, progress, route)
   cause = cause_for(task, progress, route) else return Needs {}
   match course_for(task, Progress { done_on: route.departs }, route) {
     :overdue_on(leg) => Needs { work: Work { task, cause, overdue_anyway_on: leg } }

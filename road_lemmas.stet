@@ -1,0 +1,193 @@
+// Facts about a task on the road, which the proofs of a plan's claims rest on.
+
+part of departure
+
+proof fn dates_rise(route: Route, first: Int, second: Int) {
+  require 0 <= first <= second < route.legs.size
+
+  claim route.departs <= route.legs[first].trip.date <= route.legs[second].trip.date
+
+  if second > 0 { dates_rise(route, min(first, second - 1), second - 1) }
+}
+
+proof fn wear_rises(task: Task, legs: [Leg], fewer: Int, more: Int) {
+  require 0 <= fewer <= more <= legs.size
+
+  claim 0 <= km_on(task, legs[..fewer]) <= km_on(task, legs[..more])
+  claim 0 <= hours_on(task, legs[..fewer]) <= hours_on(task, legs[..more])
+}
+
+proof fn later_job_lasts_longer(
+  task: Task,
+  start: Progress,
+  route: Route,
+  early: Int,
+  late: Int,
+  leg: Int,
+) {
+  require start.done_on <= route.departs, no_job <= early <= late < leg < route.legs.size
+
+  claim if is_overdue_after(task, start, route.legs, late, leg) {
+    is_overdue_after(task, start, route.legs, early, leg)
+  }
+
+  if late >= 0 { dates_rise(route, max(early, 0), late) }
+}
+
+proof fn fresh_task_lasts_longer(task: Task, start: Progress, route: Route) {
+  require start.done_on <= route.departs
+
+  spec fresh = Progress { done_on: route.departs }
+  claim every leg in 0..route.legs.size {
+    if is_overdue_by(task, fresh, route.legs, leg) { is_overdue_by(task, start, route.legs, leg) }
+  }
+
+  claim if gets_round(task, start, route.legs) { gets_round(task, fresh, route.legs) }
+}
+
+proof fn lasting_task_gets_round(task: Task, start: Progress, route: Route) {
+  require start.done_on <= route.departs
+
+  claim if lasts(task, start, route) { gets_round(task, start, route.legs) }
+
+  prove every leg in 0..route.legs.size {
+    if is_overdue_anyway(task, start, route.legs, leg) {
+      is_overdue_by(task, start, route.legs, leg)
+    }
+  } by {
+    later_job_lasts_longer(task, start, route, no_job, last_stop(task, route.legs, leg), leg)
+  }
+}
+
+proof fn overdue_task_cannot_get_round(task: Task, start: Progress, route: Route) {
+  require task.standing(start, route.departs) is :overdue
+
+  claim not gets_round(task, start, route.legs)
+
+  dates_rise(route, 0, 0)
+}
+
+// A task that gets round is never done at the wrong place.
+proof fn latest_jobs_can_be_done(task: Task, start: Progress, legs: [Leg], count: Int) {
+  require gets_round(task, start, legs), 0 <= count <= legs.size
+
+  claim every job in latest_jobs(task, start, legs, count) { can_be_done(task, legs, job) }
+}
+
+// Gathers the facts above that `needs_of` relies on.
+proof fn facts_about_needs(task: Task, progress: Progress?, route: Route) {
+  require if progress is some(start) { start.done_on <= route.departs }
+
+  claim if progress is some(start) and gets_round(task, start, route.legs) {
+    gets_round_if_done(task, route) and task.standing(start, route.departs) is not :overdue
+  }
+
+  claim if progress is some(start) and lasts(task, start, route) {
+    gets_round(task, start, route.legs)
+  }
+
+  claim every job in planned_jobs(task, progress, route) { can_be_done(task, route.legs, job) }
+
+  if progress is some(start) {
+    lasting_task_gets_round(task, start, route)
+    if task.standing(start, route.departs) is :overdue {
+      overdue_task_cannot_get_round(task, start, route)
+    }
+  }
+
+  leaving = leaves_with(task, progress, route)
+  if gets_round(task, leaving, route.legs) {
+    latest_jobs_can_be_done(task, leaving, route.legs, route.legs.size)
+  }
+}
+
+// Whether these jobs, in any order, keep the task from being overdue by the end of the leg.
+spec fn is_saved_by(task: Task, start: Progress, legs: [Leg], jobs: [Int], leg: Int) -> Bool {
+  not is_overdue_by(task, start, legs, leg) or any job in jobs {
+    0 <= job < leg and not is_overdue_after(task, start, legs, job, leg)
+  }
+}
+
+proof fn latest_jobs_are_enough(task: Task, start: Progress, legs: [Leg], count: Int) {
+  require gets_round(task, start, legs), 0 <= count <= legs.size
+
+  spec jobs = latest_jobs(task, start, legs, count)
+  claim no_job <= last_job(jobs) < count
+  claim every leg in 0..count { is_saved_by(task, start, legs, jobs, leg) }
+
+  if count > 0 { latest_jobs_are_enough(task, start, legs, count - 1) }
+}
+
+spec fn is_way_round(task: Task, start: Progress, legs: [Leg], jobs: [Int]) -> Bool {
+  (every job in jobs { can_be_done(task, legs, job) })
+    and every leg in 0..legs.size { is_saved_by(task, start, legs, jobs, leg) }
+}
+
+proof fn way_round_is_found(task: Task, start: Progress, route: Route, other: [Int]) {
+  require start.done_on <= route.departs, is_way_round(task, start, route.legs, other)
+
+  claim gets_round(task, start, route.legs)
+
+  prove every leg in 0..route.legs.size { not is_overdue_anyway(task, start, route.legs, leg) } by {
+    stop = last_stop(task, route.legs, leg)
+    if is_overdue_anyway(task, start, route.legs, leg) {
+      needs_later_job(task, start, route, other, stop, leg)
+    }
+  }
+}
+
+// If one job is too early to save a leg, every way round has a later one before that leg.
+proof fn needs_later_job(
+  task: Task,
+  start: Progress,
+  route: Route,
+  other: [Int],
+  early: Int,
+  leg: Int,
+) {
+  require start.done_on <= route.departs, is_way_round(task, start, route.legs, other)
+  require no_job <= early < leg < route.legs.size,
+    is_overdue_after(task, start, route.legs, early, leg)
+
+  claim any job in other { early < job <= last_stop(task, route.legs, leg) }
+
+  later_job_lasts_longer(task, start, route, no_job, early, leg)
+  prove every job in other {
+    if job <= early { is_overdue_after(task, start, route.legs, job, leg) }
+  } by {
+    later_job_lasts_longer(task, start, route, job, early, leg)
+  }
+}
+
+// By the time of each job that's planned, any other way round has had at least as many.
+proof fn latest_jobs_are_fewest(
+  task: Task,
+  start: Progress,
+  route: Route,
+  other: [Int],
+  count: Int,
+) {
+  require start.done_on <= route.departs, is_way_round(task, start, route.legs, other)
+  require 0 <= count <= route.legs.size
+
+  spec jobs = latest_jobs(task, start, route.legs, count)
+  claim no_job <= last_job(jobs) < count
+  claim jobs.size <= jobs_up_to(other, last_job(jobs))
+
+  if count > 0 {
+    latest_jobs_are_fewest(task, start, route, other, count - 1)
+    previous = last_job(latest_jobs(task, start, route.legs, count - 1))
+    if is_overdue_after(task, start, route.legs, previous, count - 1) {
+      needs_later_job(task, start, route, other, previous, count - 1)
+      one_more_job(other, previous, last_stop(task, route.legs, count - 1))
+    }
+  }
+}
+
+spec fn jobs_up_to(jobs: [Int], leg: Int) -> Int { jobs.count(job => job <= leg) }
+
+proof fn one_more_job(jobs: [Int], early: Int, late: Int) {
+  require any job in jobs { early < job <= late }
+
+  claim jobs_up_to(jobs, early) < jobs_up_to(jobs, late)
+}
