@@ -1,7 +1,8 @@
 # Safari Vehicle Service Due
 
 A library, with a small command, that replays a vehicle's trips and workshop jobs into due dates for
-nested services, and says what must be done before it leaves on a long circuit.
+nested services, and says what must be done before it leaves on a long circuit, what must be done at
+stops on the way, and which spares to load.
 
 ## Running it
 
@@ -25,8 +26,31 @@ The second prints:
     Advised:
       roof seals  major  overdue by Mara River, 2027-01-24
 
-Add the job to the logbook, and run `plan` again to clear the vehicle. The command exits with 1 if
-the vehicle isn't cleared, 2 for bad input, 3 if output was lost, and otherwise 0. It writes no files.
+Add the job to the logbook, and run `plan` again to clear the vehicle. If the route has stops, as
+examples/route_with_stops.json does, the plan ends with what the driver does where, and the spares:
+
+    On the road:
+      Ndutu, 2027-01-14     torque suspension
+      Ndutu, 2027-01-14     air filter
+      Seronera, 2027-01-19  grease driveline
+
+    Spares to load:
+      filter element    1
+      grease cartridge  2
+
+These assume that all the work listed before departure is done that day, even what's only advised.
+Planned work isn't a record, so log each job after its leg, by the task's own name.
+
+The verdict is the first of these that applies. Optional tasks never change it.
+
+| When | The report | The library | Exit |
+|-|-|-|-|
+| A mandatory task can't get round, even if it's done first and at every stop that can do it | `NOT CLEARED, and no work beforehand is enough for this route` | `route_too_long` | 1 |
+| Work is required before departure | `NOT CLEARED until the required work is done and logged` | `work_needed` | 1 |
+| A mandatory task has a job on the road | `CLEARED, provided that the work on the road is done` | `cleared_with_road_work` | 0 |
+| Otherwise | `CLEARED` | `cleared` | 0 |
+
+A status exits with 0. Bad input gives 2, and lost output 3. The command writes no files.
 
 A plan ignores today's date. It answers for the dates in its route, which it prints, so an old route
 file can clear a vehicle that's overdue today.
@@ -44,6 +68,8 @@ a `name`, and may have:
 - `since`, the first day on which a service covers it, such as `"2027-01-07"`. A job before that day
   only does the task if it names the task itself. It's reported, and counts for clearance, on every
   day, even an earlier one
+- `"in_camp": true`, so that a camp can do it. A garage can do any task
+- `spares` that are used each time it's done, such as `[{"name": "grease cartridge", "count": 2}]`
 
 Old jobs are read against the schedule as it is now, and the program can't see a change that it
 isn't told of. So give a task a `since` when you add it, or move it to another service. When you
@@ -64,6 +90,7 @@ road, with one engine hour for each 25 km. That's a guess, and any dust, corruga
 those km are still missed, so log the trips. Trips and legs keep the hours that they give, even 0.
 
 **A route** has the day that it `departs`, and `legs` with a trip's fields, ending at the workshop.
+A leg may also have a `stop` at its end, which is `"camp"` or `"garage"`.
 
 ## The library
 
@@ -80,15 +107,18 @@ Then:
     services = status.of_services(vehicle, today)
     plan = departure.plan(vehicle, service_due.read_route(route_json))
 
-test/library.sh has a whole program.
+A plan has its `verdict`, the `work` before departure, the jobs `on_the_road` and their `spares()`.
+`plan.verdict.is_cleared()` is true for both verdicts that let the vehicle leave. Each of a route's
+legs is a `Leg { trip, stop }`. test/library.sh has a whole program.
 
 ## What's proved, and what's tested
 
 These are proved for all input, from the values that the files were read into up to the library's
 answers:
 - **The schedule.** Its tasks are just those that the foreman wrote, with their own factors, whether
-  they're mandatory, their `since`, and their own limits or else their service's. A schedule is
-  accepted if and only if it meets the rules in NOTES.md and each service includes only earlier ones.
+  they're mandatory, their `since`, `in_camp` and `spares`, and their own limits or else their
+  service's. A schedule is accepted if and only if it meets the rules in NOTES.md and each service
+  includes only earlier ones.
 - **Terrain.** Dust, corrugation and crossings add exactly the wear that NOTES.md gives. Rough
   terrain never counts for less than good road, or for less than the factor that was set for it.
 - **Replay.** Every entry is recorded, once and in order, or else the first that's refused is named.
@@ -109,26 +139,37 @@ answers:
   of their dates, or with no date if a mandatory one has no record. An optional task with no record
   is left out of both, and if that leaves no task, the service has no record and no date. A task or
   a service that has a record is shown as due or overdue if and only if its due date has come.
-- **Clearance.** A vehicle is cleared if and only if every mandatory task has a record and wouldn't
-  be overdue at the end of any leg. The plan lists just the tasks that fail that test, mandatory or
-  not, each with the right reason and leg. If a cleared vehicle's legs are then logged as they were
-  planned, no mandatory task is shown as overdue on the day that any of them ends.
+- **Clearance.** The plan lists before departure just the tasks, mandatory or not, that have no
+  record, are overdue, can't be kept from going overdue by stops alone, or would need fewer jobs on
+  the road if done that day. Each has the right reason and legs. The vehicle may leave if and only
+  if none of them is mandatory. It's cleared outright if and only if every mandatory task has a
+  record and, with no work at all, wouldn't be overdue at the end of any leg. The route is called
+  too long if and only if a mandatory task can't get round.
+- **Jobs on the road.** Each task's jobs are at the last stop that can do it before it would be
+  overdue, and one that can't get round has none. The plan has just those jobs, in order of leg. No
+  job is planned where it can't be done, and no other choice of stops gets a task round with fewer,
+  whether or not it's done before departure. Each spare's total is just what those jobs use.
+- **No stops.** A route with no stops has no jobs on the road, and its plan lists just the tasks
+  that have no record or would be overdue at the end of a leg.
 - **The work is enough.** If the required work is logged by its tasks' names on the day of
   departure, with or without more, that job is accepted and the vehicle is cleared, unless the route
-  was called too long.
+  was called too long. If just that work, and then each leg and its jobs, are logged as planned, no
+  mandatory task is shown as overdue on arriving at the end of any leg.
 - **Answers.** Any day from the last entry on gets a status, and any route that leaves then gets a
   plan. That, and the rule about the work, hold while each task's wear to the end of the route is
   under 900 trillion km and hours. Checking a schedule, replaying, status and plan never panic.
+  That leaves out adding up the spares, which would only overflow past 9 quintillion of one kind.
 
 The proofs stop at the library's edge. In the command, one thing is proved: a plan's exit code is
-chosen to be 0 if and only if the verdict is cleared. These are only tested:
+chosen to be 0 if and only if the verdict is one of the two that clear. These are only tested:
 - reading JSON into those values, including the names of the fields and their defaults
 - that the command passes on the right files and day, and ends with the code that was chosen
+- the order of the jobs at one stop, and of the spares
 - the printed reports, and which reason a refusal gives
 
 These are checked at run time, as each value is made or read: the ranges of numbers, that a name
 isn't blank and has no control characters, and that a route has legs, in order of date.
 
 A claim can share the code's mistakes, so model.tests also compares statuses and plans with a
-separate model that rereads the whole logbook. A logbook of 220,000 entries with 200 tasks takes
-about half a second.
+separate model that rereads the whole logbook, and tries every choice of stops. A logbook of 220,000
+entries with 200 tasks takes about half a second, and so does a plan with 1,200,000 jobs on the road.

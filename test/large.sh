@@ -12,7 +12,8 @@ awk 'BEGIN {
     if (s > 1) printf "\"includes\": [\"s%d\"], ", s - 1
     printf "\"tasks\": ["
     for (t = 1; t <= 10; t++)
-      printf "%s{\"name\": \"t%d.%d\", \"wear\": {\"dust\": 2}, %s}", (t > 1 ? "," : ""), s, t, spares
+      printf "%s{\"name\": \"t%d.%d\", \"wear\": {\"dust\": 2}, %s}",
+        (t > 1 ? "," : ""), s, t, spares
     printf "]}"
   }
   print "]}"
@@ -37,7 +38,8 @@ route() {
     date = "\"date\": \"2027-01-02\""
     printf "{\"departs\": \"2027-01-01\", \"legs\": ["
     for (leg = 1; leg <= legs; leg++)
-      printf "%s{%s, \"km\": %d, \"hours\": 0, \"stop\": %s}\n", (leg > 1 ? "," : ""), date, km, stop
+      printf "%s{%s, \"km\": %d, \"hours\": 0, \"stop\": %s}\n",
+        (leg > 1 ? "," : ""), date, km, stop
     print "]}"
   }' > route.json
 }
