@@ -1,7 +1,10 @@
 # Notes
 
 ## Open questions
-None.
+- The job to log is meant to name a whole service "in place of all those tasks". But before a task's
+  `since` no service does it (rule 8), so that job wouldn't clear the vehicle (rule 5). For now the
+  job names the service and that task too, as in `["major", "wheel bearings"]`. Should it leave such
+  a service unnamed instead, and list its parts?
 
 ## Rules that must always hold
 1. A task falls due when the first of its limits is reached, and no later.
@@ -24,6 +27,8 @@ None.
     road.
 12. A route with no stops has no work on the road. Its plan lists just the tasks that wouldn't last
     it, and calls it too long just if a mandatory one wouldn't last even when done before departure.
+13. The logbook accepts a plan's job to log just as it's printed, as its last entry. That job does
+    every task that's required before departure, and never marks any other as done.
 
 ## Other rules
 - A task is *due* at its limit and *overdue* past it, so a route that uses up an interval exactly is
@@ -42,6 +47,14 @@ None.
   reason ignores stops. Its jobs on the road assume that it's done that day, even if it's optional.
 - Jobs on the road go by leg, then in the schedule's order. Spares are totalled by name over those
   jobs only, optional ones included, in order of first need.
+- A plan has a job to log just if its verdict is that the required work has to be done and logged.
+  The job is dated the day of departure, and is the report's last section.
+- A service is *whole* if all its tasks are required, and so are all those of the services that it
+  includes at any depth. The job to log names each whole service that no other whole one includes,
+  and each required task that those don't do. That includes a task whose `since` is after the day
+  of departure. Names go once each in the schedule's order, with a service before its own tasks.
+- The job to log is printed on one line. In a name, `"` and `\` get a backslash before them, and
+  every other character is printed as it is.
 - Dust and corrugation multiply a trip's distance and engine hours. Where both apply their extras
   add up, so factors of 2 and 1.5 give 2.5, and not 3. A river crossing adds a fixed distance.
   Terrain never changes a limit in days.
