@@ -308,6 +308,45 @@ pub fn Schedule.expand(self, names: [Text]) -> Set<Text> {
   found
 }
 
+// The names for a job on this day that does just these tasks, with whole services by their own
+// names. They're in the schedule's order.
+internal fn Schedule.names_for(self, tasks: [Text], on: Date) -> List<Text> {
+  done = @with_whole_services(tasks)
+  var implied = Set<Text>()
+  for service in @services {
+    if done.has(service.name) { add_parts(edit implied, service) }
+  }
+
+  var names = List<Text>()
+  for service in @services {
+    if done.has(service.name) and not implied.has(service.name) { names.push(service.name) }
+    for item in service.tasks {
+      // Before its `since` no service does a task, so it has to be named even if its service is.
+      is_too_early = item.since is some(since) and on < since
+      if done.has(item.name) and (is_too_early or not implied.has(item.name)) {
+        names.push(item.name)
+      }
+    }
+  }
+
+  names
+}
+
+// Returns these tasks' names, and those of the services that hold no other task, however deep.
+fn Schedule.with_whole_services(self, tasks: [Text]) -> Set<Text> {
+  var found = Set.of(tasks)
+
+  // Going forward meets each service after all those that it includes.
+  for service in @services {
+    if service.includes.all(name => found.has(name))
+        and service.tasks.all(item => found.has(item.name)) {
+      found.add(service.name)
+    }
+  }
+
+  found
+}
+
 fn add_parts(edit found: Set<Text>, service: Service) {
   claim every name: Text {
     found.has(name) == ((old found).has(name) or holds(service, name))

@@ -1,3 +1,5 @@
+import ./helpers { day, small_schedule }
+
 const yearly = Limits { days: 365 }
 
 fn service(name: Name, includes: List<Name>, task: Name) -> Service {
@@ -8,19 +10,53 @@ fn with_item(limits: Limits, item: Item) -> Schedule {
   Schedule.new([Service { name: "minor", limits, tasks: [item] }])
 }
 
-test "a service covers the ones inside it, and never a larger one" {
-  schedule = Schedule.new([
+// The major service includes the check by two ways.
+fn diamond() -> Schedule {
+  Schedule.new([
     service("check", [], "grease"),
     service("minor", ["check"], "oil"),
     service("chassis", ["check"], "shocks"),
     service("major", ["chassis", "minor"], "coolant"),
   ])
+}
 
+test "a service covers the ones inside it, and never a larger one" {
+  schedule = diamond()
   expect schedule.expand(["major"])
     == Set.of<Text>(["major", "coolant", "minor", "oil", "chassis", "shocks", "check", "grease"])
   expect schedule.expand(["minor"]) == Set.of<Text>(["minor", "oil", "check", "grease"])
   expect schedule.expand(["coolant"]) == Set.of<Text>(["coolant"])
   expect schedule.has_name("minor") and schedule.has_name("oil") and not schedule.has_name("Oil")
+}
+
+test "a job names the largest services that its tasks make whole" {
+  expect diamond().names_for([], day(0)) == []
+  expect diamond().names_for(["grease"], day(0)) == ["check"]
+  expect diamond().names_for(["grease", "oil", "shocks"], day(0)) == ["minor", "chassis"]
+  expect diamond().names_for(["grease", "oil", "shocks", "coolant"], day(0)) == ["major"]
+}
+
+test "a service isn't whole if a task is missing at any depth" {
+  expect diamond().names_for(["oil", "shocks", "coolant"], day(0)) == ["oil", "shocks", "coolant"]
+  expect small_schedule().names_for(["oil", "filter", "coolant"], day(0)) == ["minor", "coolant"]
+}
+
+test "a job's names are in the schedule's order, once each" {
+  expect diamond().names_for(["coolant", "shocks", "grease", "coolant"], day(0))
+    == ["chassis", "coolant"]
+}
+
+test "before its since, a task is named as well as its whole service" {
+  belt = Item { name: "belt", since: day(5) }
+  schedule = Schedule.new([
+    Service { name: "minor", limits: yearly, tasks: [Item { name: "oil" }, belt] },
+    service("major", ["minor"], "coolant"),
+  ])
+
+  expect schedule.names_for(["oil", "belt"], day(4)) == ["minor", "belt"]
+  expect schedule.names_for(["oil", "belt", "coolant"], day(4)) == ["belt", "major"]
+  expect schedule.names_for(["oil", "belt", "coolant"], day(5)) == ["major"]
+  expect schedule.names_for(["oil", "coolant"], day(4)) == ["oil", "coolant"]
 }
 
 test "a task keeps each of its service's limits that it doesn't give itself" {
