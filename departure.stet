@@ -7,6 +7,7 @@ part proved, road, road_lemmas
 import format
 import json { Json }
 import time { Date }
+import ./schedule { Schedule }
 import ./spares { Spare }
 import ./status
 import ./task { Progress, Task, TooMuchWear, exceeds }
@@ -66,6 +67,7 @@ pub data Plan {
   verdict: Verdict,
   work: List<Work>,
   on_the_road: List<RoadJob>,  // by leg, and then in the schedule's order
+  job_to_log: Job? = none,     // the required work as a logbook's entry, if it clears the vehicle
 }
 
 // What the jobs on the road use in all, by name and in order of first need.
@@ -328,7 +330,19 @@ pub fn plan(vehicle: Vehicle, route: Route) -> Plan fails Problem {
   }
 
   on_the_road.sort_by_int(job => job.leg)
-  Plan { verdict: verdict_for(work, on_the_road), work, on_the_road }
+  verdict = verdict_for(work, on_the_road)
+  job_to_log: Job? = if verdict is :work_needed {
+    job_for(work, vehicle.schedule, route.departs)
+  } else {
+    none
+  }
+
+  Plan { verdict, work, on_the_road, job_to_log }
+}
+
+fn job_for(work: [Work], schedule: Schedule, date: Date) -> Job {
+  required = work.filter(item => item.task.is_mandatory).map(item => item.task.name)
+  Job { date, done: schedule.names_for(required, date) }
 }
 
 fn verdict_for(work: [Work], on_the_road: [RoadJob]) -> Verdict {

@@ -1,5 +1,5 @@
 import ./helpers { day, drive, flood, job, nearly_full, serviced, small_schedule }
-import ./schedule { Item, Schedule, Service }
+import ./schedule { Item, Service }
 import ./spares { Spare }
 import ./task { Limits }
 import ./wear { Amount }
@@ -156,4 +156,29 @@ test "a spare counts each time that it's listed, for each job on the road and no
   expect plan(greased(1), circuit_of([(1000, :camp)])).spares().is_empty()
   expect plan(greased(1), circuit_of([(1000, :camp), (1000, :camp), (1000, :camp)])).spares()
     == Map.of_pairs([("rag", 2002)])
+}
+
+test "the job to log has the required work, and none that's advised" {
+  expect plan(Vehicle.new(small_schedule(), 0), route(3, [drive(4, 1)])).job_to_log
+    == Job { date: day(3), done: ["minor", "coolant"] }
+}
+
+test "the other three verdicts have no job to log" {
+  (verdict, legs) = each<(Verdict, List<(Amount, Stop?)>)>(
+    (:cleared, [(1000, none)]),
+    (:cleared_with_road_work, [(1000, :camp), (1000, none)]),
+    (:route_too_long, [(1000.01, none)]),
+  )
+
+  planned = plan(greased(0), circuit_of(legs))
+  expect planned.verdict == verdict and planned.job_to_log is none
+}
+
+test "the job to log clears the vehicle, even before a task's since" {
+  var vehicle = greased(1)
+  circuit = circuit_of([(1000, none)])
+  entry = plan(vehicle, circuit).job_to_log else panic("the grease wouldn't last")
+  expect entry.done == ["check", "grease"]
+  vehicle.record(:job(entry))
+  expect plan(vehicle, circuit).verdict == :cleared
 }

@@ -322,6 +322,32 @@ fn expected_verdict(mandatory: [ExpectedWork]) -> Verdict {
   if mandatory.any(work => work.jobs.size > 0) { :cleared_with_road_work } else { :cleared }
 }
 
+// The services and tasks, in the order that the schedule has them.
+const written_order: List<Part> = [
+  :minor,
+  :oil,
+  :filter,
+  :medium,
+  :belt,
+  :major,
+  :coolant,
+  :axle,
+  :seats,
+]
+
+fn expected_names(written: Written, required: [Int], today: Int) -> List<Text> {
+  // Each service includes those before it, so only the last that's whole is named.
+  whole = Part.all[task_count..].filter(part => part.tasks.all(task => required.has(task))).last()
+  written_order
+    .filter(part => {
+      if Int(part) >= task_count { return part == whole }
+      is_covered =
+        whole?.tasks.has(Int(part)) == true and today >= (written.tasks[Int(part)].since else 0)
+      required.has(Int(part)) and not is_covered
+    })
+    .map(part => Text(part.name))
+}
+
 fn check_plan(written: Written, steps: [Step], legs: [Stage]) {
   departs = day(day_of(steps))
   route = Route {
@@ -349,8 +375,19 @@ fn check_plan(written: Written, steps: [Step], legs: [Stage]) {
       tasks.filter(i => wanted[i].jobs.has(leg)).map(i => (leg, Text(Part.all[i].name)))
     })
 
+  var with_job = copy vehicle
   done = plan.work.filter(work => work.task.is_mandatory).map(work => work.task.name)
   vehicle.record(:job(Job { date: departs, done }))
+
+  // The job to log does just what naming each required task does.
+  expect (plan.job_to_log is not none) == (plan.verdict is :work_needed)
+  if plan.job_to_log is some(job) {
+    required = tasks.filter(i => written.rule(i).is_mandatory and wanted[i].is_listed)
+    expect job == Job { date: departs, done: expected_names(written, required, day_of(steps)) }
+    with_job.record(:job(job))
+    expect with_job.progress == vehicle.progress
+  }
+
   again = departure.plan(vehicle, route)
   expect again.on_the_road == plan.on_the_road
   expect again.verdict
