@@ -19,6 +19,8 @@ fn refusal(message: Str) -> CommandResult {
   CommandResult { exit_code: 2, stderr: "service-due: {message}\n" }
 }
 
+fn log_section(entry: Str) -> Text { "\nLog when done:\n  {entry}\n" }
+
 test "status lists each service with its tasks" with scenarios {
   expected = """
     Land Cruiser T 412 DKS on 2027-01-20, with 187,860 km in all
@@ -70,7 +72,7 @@ test "plan lists the work, and clears the vehicle once that's logged" with scena
   job = `{"type": "job", "date": "2027-01-09", "done": ["bush check", "air filter", "axle oil"]}`
   with_examples(() => {
     expect run_command("plan schedule logbook route")
-      == CommandResult { exit_code: 1, stdout: heading + required + advised }
+      == CommandResult { exit_code: 1, stdout: heading + required + advised + log_section(job) }
 
     write_file("logbook", logbook_json.replace("510}", "510}, " + job))
     expect run_command("plan schedule logbook route")
@@ -150,6 +152,9 @@ test "a task that was added after a service's last job has to be done" with scen
     Required before departure:
       wheel bearings  major  no record of it being done
 
+    Log when done:
+      \{"type": "job", "date": "2027-01-09", "done": ["wheel bearings"]}
+
     """
 
   with_examples(() => {
@@ -204,6 +209,9 @@ test "km that no trip explains use up engine hours" with scenarios {
 
     Required before departure:
       engine oil  engine  overdue at departure
+
+    Log when done:
+      \{"type": "job", "date": "2027-01-09", "done": ["engine"]}
 
     """
 
@@ -318,18 +326,18 @@ test "the workshop does a task if that saves a job on the road" with scenarios {
 
     """
 
-  job = `, {"type": "job", "date": "2027-07-05", "done": ["fan belt", "winch"]}`
+  job = `{"type": "job", "date": "2027-07-05", "done": ["fan belt", "winch"]}`
   with_examples(() => {
     expect plan_with(services, entries, legs)
-      == CommandResult { exit_code: 1, stdout: heading + required + on_the_road }
-    expect plan_with(services, entries + job, legs)
+      == CommandResult { exit_code: 1, stdout: heading + required + on_the_road + log_section(job) }
+    expect plan_with(services, "{entries}, {job}", legs)
       == CommandResult { stdout: heading + cleared + on_the_road }
     expect plan_with(services, entries, [legs[0].replace("camp", "lodge")])
       == refusal(`route: "legs[0].stop": must be camp or garage`)
   })
 }
 
-test "a long dusty circuit is cleared, with its jobs and their spares" with scenarios {
+fn plan_dusty_circuit(entries: Str) -> CommandResult {
   bush_check = check_service(`{"km": 3000, "days": 45}`, [
     `{"name": "grease driveline", "wear": {"dust": 1.25, "crossing_km": 100}, "in_camp": true,`
       + `"spares": [{"name": "grease cartridge", "count": 2}]}`,
@@ -348,7 +356,6 @@ test "a long dusty circuit is cleared, with its jobs and their spares" with scen
     + `"tasks": [`
     + minor_tasks.join(",")
     + "]}"
-  job = `{"type": "job", "date": "2027-07-05", "done": ["minor"]}`
   legs = [
     `{"date": "2027-07-07", "place": "Tarangire", "km": 300, "hours": 14, "dusty": true}`,
     `{"date": "2027-07-10", "place": "Ndutu", "km": 420, "hours": 22,`
@@ -362,6 +369,11 @@ test "a long dusty circuit is cleared, with its jobs and their spares" with scen
     `{"date": "2027-07-26", "place": "Arusha", "km": 250, "hours": 6}`,
   ]
 
+  plan_with(services, entries, legs)
+}
+
+test "a long dusty circuit is cleared, with its jobs and their spares" with scenarios {
+  job = `{"type": "job", "date": "2027-07-05", "done": ["minor"]}`
   expected = """
     T 412 DKS, 2027-07-05 to 2027-07-26, 2,510 km
     CLEARED, provided that the work on the road is done
@@ -378,7 +390,7 @@ test "a long dusty circuit is cleared, with its jobs and their spares" with scen
     """
 
   with_examples(() => {
-    expect plan_with(services, job, legs) == CommandResult { stdout: expected }
+    expect plan_dusty_circuit(job) == CommandResult { stdout: expected }
   })
 }
 
@@ -489,6 +501,155 @@ test "an optional task has jobs and spares, and leaves the verdict alone" with s
 
   with_examples(() => {
     expect plan_with(services, job, legs) == CommandResult { stdout: expected }
+  })
+}
+
+const dusty_leg = `{"date": "2027-07-26", "place": "Arusha", "km": 1000, "hours": 0, "dusty": true}`
+
+// Checks the whole report for that leg, and that the job which it ends with clears the vehicle.
+fn check_job_to_log(services: Str, entries: [Str], work: Str, done: Str) {
+  heading = "T 412 DKS, 2027-07-05 to 2027-07-26, 1,000 km\n"
+    + "NOT CLEARED until the required work is done and logged\n\nRequired before departure:\n"
+  job = `{"type": "job", "date": "2027-07-05", "done": ` + done + "}"
+  with_examples(() => {
+    expect plan_with(services, entries.join(","), [dusty_leg])
+      == CommandResult { exit_code: 1, stdout: heading + work + log_section(job) }
+    expect plan_with(services, (entries + [job]).join(","), [dusty_leg]).exit_code == 0
+  })
+}
+
+const nested_services = `{"name": "bush check", "every": {"km": 3000},`
+  + `"tasks": [{"name": "grease driveline"}, {"name": "torque suspension"}]},`
+  + `{"name": "minor", "every": {"km": 5000}, "includes": ["bush check"],`
+  + `"tasks": [{"name": "engine oil"}, {"name": "air filter", "wear": {"dust": 2.5}}]},`
+  + `{"name": "major", "every": {"km": 20000}, "includes": ["minor"], "tasks": [`
+  + `{"name": "axle oil"}, {"name": "brake fluid"}, {"name": "roof seals", "mandatory": false}]}`
+
+test "the job to log names a whole service, and then the other required tasks" with scenarios {
+  entries = [
+    `{"type": "job", "date": "2027-05-01", "done": ["major"], "left_undone": ["axle oil", "roof seals"]}`,
+    `{"type": "trip", "date": "2027-06-01", "km": 2600, "hours": 0}`,
+  ]
+
+  work = """
+      grease driveline   bush check  overdue by Arusha, 2027-07-26
+      torque suspension  bush check  overdue by Arusha, 2027-07-26
+      air filter         minor       overdue by Arusha, 2027-07-26
+      axle oil           major       no record of it being done
+
+    Advised:
+      roof seals  major  no record of it being done
+
+    """
+
+  check_job_to_log(nested_services, entries, work, `["bush check", "air filter", "axle oil"]`)
+}
+
+test "a service with an optional task isn't named, nor one inside a named one" with scenarios {
+  work = """
+      grease driveline   bush check  no record of it being done
+      torque suspension  bush check  no record of it being done
+      engine oil         minor       no record of it being done
+      air filter         minor       no record of it being done
+      axle oil           major       no record of it being done
+      brake fluid        major       no record of it being done
+
+    Advised:
+      roof seals  major  no record of it being done
+
+    """
+
+  check_job_to_log(nested_services, [], work, `["minor", "axle oil", "brake fluid"]`)
+}
+
+test "a service isn't named if a task of one that it includes isn't required" with scenarios {
+  entries = [
+    `{"type": "job", "date": "2027-05-01", "done": ["major"]}`,
+    `{"type": "trip", "date": "2027-06-01", "km": 4500, "hours": 0}`,
+    `{"type": "job", "date": "2027-06-02", "done": ["torque suspension"]}`,
+  ]
+
+  work = "  grease driveline  bush check  overdue at departure\n"
+    + "  engine oil        minor       overdue by Arusha, 2027-07-26\n"
+    + "  air filter        minor       overdue by Arusha, 2027-07-26\n"
+  done = `["grease driveline", "engine oil", "air filter"]`
+  check_job_to_log(nested_services, entries, work, done)
+}
+
+test "two services that include the same smaller one are both named" with scenarios {
+  services = [
+    `{"name": "daily", "every": {"days": 30}, "tasks": [{"name": "tyres"}]}`,
+    `{"name": "body", "every": {"days": 30}, "tasks": [{"name": "canvas"}, {"name": "seats"}]}`,
+    `{"name": "river kit", "every": {"days": 30}, "includes": ["daily"], "tasks": [{"name": "snorkel"}]}`,
+    `{"name": "minor", "every": {"days": 30}, "includes": ["daily"], "tasks": [{"name": "engine oil"}]}`,
+    `{"name": "major", "every": {"days": 30}, "includes": ["minor"], "tasks": [{"name": "axle oil"}]}`,
+  ]
+
+  job = `{"type": "job", "date": "2027-07-01", "done": ["canvas"]}`
+  work = "  tyres       daily      no record of it being done\n"
+    + "  seats       body       no record of it being done\n"
+    + "  snorkel     river kit  no record of it being done\n"
+    + "  engine oil  minor      no record of it being done\n"
+    + "  axle oil    major      no record of it being done\n"
+  check_job_to_log(services.join(","), [job], work, `["seats", "river kit", "major"]`)
+}
+
+test "only a quote and a backslash are escaped in the job to log" with scenarios {
+  services = check_service(`{"km": 3000}`, [
+    `{"name": "16\" wheel nuts"}`,
+    `{"name": "in\\out hose"}`,
+    `{"name": "caf\u00e9 fridge 12/24 V"}`,
+    `{"name": "winch"}`,
+  ])
+
+  job = `{"type": "job", "date": "2027-07-01", "done": ["winch"]}`
+  work = "  16\" wheel nuts       check  no record of it being done\n"
+    + "  in\\out hose          check  no record of it being done\n"
+    + "  café fridge 12/24 V  check  no record of it being done\n"
+  done = `["16\" wheel nuts", "in\\out hose", "café fridge 12/24 V"]`
+  check_job_to_log(services, [job], work, done)
+}
+
+test "the job to log names a task as well as its service, before its since" with scenarios {
+  services = check_service(`{"km": 3000}`, [`{"name": "winch", "since": "2027-07-06"}`])
+  work = "  winch  check  no record of it being done\n"
+  check_job_to_log(services, [], work, `["check", "winch"]`)
+  check_job_to_log(services.replace("07-06", "07-05"), [], work, `["check"]`)
+}
+
+test "the job to log comes after the spares, and has no work on the road" with scenarios {
+  entries = `{"type": "job", "date": "2027-06-01", "done": ["minor"]},`
+    + `{"type": "trip", "date": "2027-06-20", "km": 1900, "hours": 0},`
+    + `{"type": "job", "date": "2027-07-01", "done": ["air filter"]}`
+  heading = "T 412 DKS, 2027-07-05 to 2027-07-26, 2,510 km\n"
+  required = """
+    NOT CLEARED until the required work is done and logged
+
+    Required before departure:
+      grease driveline  bush check  overdue by Seronera, 2027-07-15
+
+    """
+
+  cleared = "CLEARED, provided that the work on the road is done\n"
+  on_the_road = """
+
+    On the road:
+      Ndutu, 2027-07-10      torque suspension
+      Seronera, 2027-07-15   grease driveline
+      Kogatende, 2027-07-21  air filter
+
+    Spares to load:
+      grease cartridge  2
+      filter element    1
+
+    """
+
+  job = `{"type": "job", "date": "2027-07-05", "done": ["grease driveline"]}`
+  with_examples(() => {
+    expect plan_dusty_circuit(entries)
+      == CommandResult { exit_code: 1, stdout: heading + required + on_the_road + log_section(job) }
+    expect plan_dusty_circuit("{entries}, {job}")
+      == CommandResult { stdout: heading + cleared + on_the_road }
   })
 }
 

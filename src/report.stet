@@ -6,6 +6,7 @@ import service_due/departure { Plan, RoadJob, Route, Verdict, Work }
 import service_due/odometer { Distance }
 import service_due/status { ServiceStatus, TaskStatus }
 import service_due/task { Standing, Task }
+import service_due/vehicle { Job }
 import service_due/wear { Hundredths }
 
 table label(standing: Standing) -> Str {
@@ -61,7 +62,16 @@ pub fn plan_for(name: Str, route: Route, plan: Plan) -> Text {
     + section("Advised", advised.map(work => work_row(work, route)))
     + section("On the road", plan.on_the_road.map(job => job_row(job, route)))
     + section("Spares to load", plan.spares().map((spare, total) => spare_row(spare, total)))
+    + (plan.job_to_log.map(job => "\nLog when done:\n  {entry_line(job)}\n") else "")
 }
+
+fn entry_line(job: Job) -> Text {
+  done = job.done.map(name => quoted(name)).join(", ")
+  `{"type": "job", "date": ` + quoted("{job.date}") + `, "done": [` + done + "]}"
+}
+
+// A name has no control characters, so these are the only two that JSON needs escaped.
+fn quoted(text: Str) -> Text { `"` + text.replace(`\`, `\\`).replace(`"`, `\"`) + `"` }
 
 fn section(title: Str, rows: [List<Text>]) -> Text {
   if rows.is_empty() { "" } else { "\n{title}:\n" + unicode.format_table(rows, []) }
