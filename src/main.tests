@@ -1,4 +1,5 @@
 // These tests run the real main on a simulated machine.
+import json
 import server/scenarios { CommandResult, run_command, start_command, write_file }
 
 const schedule_json: [u8] = embed "../examples/schedule.json"
@@ -608,6 +609,21 @@ test "only a quote and a backslash are escaped in the job to log" with scenarios
     + "  café fridge 12/24 V  check  no record of it being done\n"
   done = `["16\" wheel nuts", "in\\out hose", "café fridge 12/24 V"]`
   check_job_to_log(services, [job], work, done)
+}
+
+test "the logbook accepts the printed job, whatever is in its names" (text: Text) with scenarios {
+  // A schedule refuses a name that's blank or has a character that's unsafe to print.
+  var name: Text = each("x", `\`, `"`, ` \u0041{} `)
+  for char in text.chars {
+    if not char.is_unsafe_to_print() { name.push_char(char) }
+  }
+
+  task = `{"name": ` + json.encode(name) + "}"
+  services = check_service(`{"km": 3000}`, [task, `{"name": "fridge", "mandatory": false}`])
+  with_examples(() => {
+    entry = plan_with(services, "", [dusty_leg]).stdout.lines().last() else panic("no report")
+    expect plan_with(services, entry, [dusty_leg]).exit_code == 0
+  })
 }
 
 test "the job to log names a task as well as its service, before its since" with scenarios {

@@ -57,6 +57,7 @@ code=0
 "$PROGRAM" plan schedule.json logbook.json route.json > out || code=$?
 test "$code" = 1
 test "$(grep -c 'overdue by leg 6001,' out)" = 200
+test "$(tail -n 1 out)" = '  {"type": "job", "date": "2027-01-01", "done": ["s20"]}'
 
 # Every task is done at every garage but the last.
 route 6001 6000 '"garage"'
@@ -72,3 +73,15 @@ code=0
 test "$code" = 1
 test "$(grep -c '^  leg [1-9]0000,' out)" = 1800
 grep -qx '  rag  1,800,000' out
+
+# With the innermost task optional, no service is whole. The job to log then names the other 199,
+# and clears the vehicle when it's pasted in.
+sed 's/"t1\.1",/& "mandatory": false,/' schedule.json > optional.json
+route 6001 1 null
+code=0
+"$PROGRAM" plan optional.json logbook.json route.json > out || code=$?
+test "$code" = 1
+test "$(tail -n 1 out | tr ',' '\n' | grep -c '"t[0-9]')" = 199
+{ sed '$d' logbook.json; echo ", $(tail -n 1 out)]}"; } > pasted.json
+"$PROGRAM" plan optional.json pasted.json route.json > out
+grep -qx CLEARED out

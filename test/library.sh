@@ -31,7 +31,9 @@ fn main() {
   done = plan.work.filter(work => work.task.is_mandatory).map(work => work.task.name)
   Console.print("{plan.verdict.name}: {done.join(", ")}")
 
-  cruiser.record(:job(Job { date: route.departs, done }))
+  entry = plan.job_to_log else panic("work is needed")
+  Console.print("log on {entry.date}: {entry.done.join(", ")}")
+  cruiser.record(:job(entry))
   Console.print(departure.plan(cruiser, route).verdict.name)
 
   circuit = service_due.read_route(circuit_json)
@@ -53,6 +55,7 @@ bush check is due on 2027-01-15
 minor is due on 2027-05-30
 major is due on 2027-01-20
 work_needed: grease driveline, torque suspension, air filter, axle oil
+log on 2027-01-09: bush check, air filter, axle oil
 cleared
 cleared_with_road_work: true
 grease driveline at Seronera
