@@ -7,7 +7,6 @@ part proved, road, road_lemmas
 import format
 import json { Json }
 import time { Date }
-import ./schedule { Schedule }
 import ./spares { Spare }
 import ./status
 import ./task { Progress, Task, TooMuchWear, exceeds }
@@ -239,6 +238,22 @@ spec fn jobs_of(vehicle: Vehicle, route: Route, i: Int) -> [Int] {
   planned_jobs(task, vehicle.progress[i], route)
 }
 
+// Whether the logbook would take this as a job for the day of departure.
+spec fn is_for_departure(job: Job, vehicle: Vehicle, route: Route) -> Bool {
+  job.date == route.departs
+    and job.left_undone.is_empty()
+    and every name in job.done { vehicle.schedule.has_name(name) }
+}
+
+// Whether the job does the required tasks and no other. `begun` is all that its names hold.
+spec fn does_the_required_work(job: Job, begun: Set<Text>, vehicle: Vehicle, route: Route) -> Bool {
+  every i, task in vehicle.schedule.tasks {
+    is_too_early = task.since is some(since) and job.date < since
+    is_done = if is_too_early { job.done.has(task.name) } else { begun.has(task.name) }
+    is_done == (task.is_mandatory and is_for_workshop(task, vehicle.progress[i], route))
+  }
+}
+
 pub fn plan(vehicle: Vehicle, route: Route) -> Plan fails Problem {
   spec tasks = vehicle.schedule.tasks
 
@@ -309,6 +324,18 @@ pub fn plan(vehicle: Vehicle, route: Route) -> Plan fails Problem {
     every job in result.on_the_road { can_be_done(job.task, route.legs, job.leg) }
   }
 
+  // There's a job to log just if the required work would clear the vehicle.
+  claim if succeeds {
+    (result.job_to_log is not none) == (result.verdict is :work_needed)
+  }
+
+  claim if succeeds and result.job_to_log is some(job) { is_for_departure(job, vehicle, route) }
+  claim if succeeds
+      and result.job_to_log is some(job)
+      and vehicle.schedule.expand(job.done) returns begun {
+    does_the_required_work(job, begun, vehicle, route)
+  }
+
   vehicle.check_not_past(route.departs)
   var work = List<Work>(), on_the_road = List<RoadJob>()
   for i, task in vehicle.schedule.tasks {
@@ -331,18 +358,31 @@ pub fn plan(vehicle: Vehicle, route: Route) -> Plan fails Problem {
 
   on_the_road.sort_by_int(job => job.leg)
   verdict = verdict_for(work, on_the_road)
-  job_to_log: Job? = if verdict is :work_needed {
-    job_for(work, vehicle.schedule, route.departs)
-  } else {
-    none
-  }
+  job_to_log: Job? = if verdict is :work_needed { job_for(work, vehicle, route) } else { none }
 
   Plan { verdict, work, on_the_road, job_to_log }
 }
 
-fn job_for(work: [Work], schedule: Schedule, date: Date) -> Job {
+fn job_for(work: [Work], vehicle: Vehicle, route: Route) -> Job {
+  proved require lists_the_work(vehicle, route, vehicle.schedule.tasks.size, work)
+
+  claim is_for_departure(result, vehicle, route)
+  claim if vehicle.schedule.expand(result.done) returns begun {
+    does_the_required_work(result, begun, vehicle, route)
+  }
+
   required = work.filter(item => item.task.is_mandatory).map(item => item.task.name)
-  Job { date, done: schedule.names_for(required, date) }
+  proof vehicle.schedule.names_are_distinct()
+  prove every item in work {
+    if item.task.is_mandatory { required.has(item.task.name) }
+  }
+
+  prove every i, task in vehicle.schedule.tasks {
+    required.has(task.name)
+      == (task.is_mandatory and is_for_workshop(task, vehicle.progress[i], route))
+  }
+
+  Job { date: route.departs, done: vehicle.schedule.names_for(required, route.departs) }
 }
 
 fn verdict_for(work: [Work], on_the_road: [RoadJob]) -> Verdict {

@@ -1,5 +1,5 @@
 import ./helpers { day, drive, flood, job, nearly_full, serviced, small_schedule }
-import ./schedule { Item, Service }
+import ./schedule { Item, Schedule, Service }
 import ./spares { Spare }
 import ./task { Limits }
 import ./wear { Amount }
@@ -179,6 +179,7 @@ test "the job to log clears the vehicle, even before a task's since" {
   circuit = circuit_of([(1000, none)])
   entry = plan(vehicle, circuit).job_to_log else panic("the grease wouldn't last")
   expect entry.done == ["check", "grease"]
+  expect job_to_log_is_right(vehicle, circuit)
   vehicle.record(:job(entry))
   expect plan(vehicle, circuit).verdict == :cleared
 }

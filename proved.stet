@@ -48,6 +48,47 @@ internal fn listed_work_is_enough(take vehicle: Vehicle, route: Route, extra: Li
   }
 }
 
+// A plan's job to log is accepted as the next entry, and clears the vehicle. It resets the tasks
+// that the plan lists as required, and leaves every other just as it was.
+internal fn job_to_log_is_right(take vehicle: Vehicle, route: Route) -> Bool {
+  claim if can_be_planned(old vehicle, route) { succeeds and result }
+
+  first = plan(vehicle, route)
+  job = first.job_to_log else return first.verdict is not :work_needed
+  before = copy vehicle
+  spec tasks = vehicle.schedule.tasks
+  fresh: Progress? = Progress { done_on: route.departs }
+
+  // `record` makes these two calls too. Making them here tells the prover that they return.
+  _ = vehicle.schedule.expand(job.done)
+  _ = vehicle.schedule.expand(job.left_undone)
+  vehicle.record(:job(job))
+  prove every i, task in tasks {
+    vehicle.progress[i]
+      == if task.is_mandatory and is_for_workshop(task, before.progress[i], route) {
+        fresh
+      } else {
+        before.progress[i]
+      }
+  }
+
+  proof vehicle.schedule.names_are_distinct()
+  for i, task in vehicle.schedule.tasks {
+    is_required = task.is_mandatory and first.work.any(work => work.task == task)
+    prove is_required == (task.is_mandatory and is_for_workshop(task, before.progress[i], route))
+    if vehicle.progress[i] != (if is_required { fresh } else { before.progress[i] }) {
+      return false
+    }
+  }
+
+  prove if can_be_planned(before, route) { can_be_planned(vehicle, route) }
+  prove every i, task in tasks {
+    if task.is_mandatory { not is_for_workshop(task, vehicle.progress[i], route) }
+  }
+
+  plan(vehicle, route).verdict.is_cleared()
+}
+
 fn log_job(edit vehicle: Vehicle, date: Date, take done: List<Text>) {
   claim identical(vehicle.schedule, (old vehicle).schedule)
   claim if not (old vehicle).is_past(date)

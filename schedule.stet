@@ -2,6 +2,8 @@
 
 pub module
 
+part schedule_lemmas
+
 import json { Json }
 import time { Date }
 import ./spares { Spare }
@@ -311,33 +313,86 @@ pub fn Schedule.expand(self, names: [Text]) -> Set<Text> {
 // The names for a job on this day that does just these tasks, with whole services by their own
 // names. They're in the schedule's order.
 internal fn Schedule.names_for(self, tasks: [Text], on: Date) -> List<Text> {
+  proved require every name in tasks {
+    any task in @tasks { task.name == name }
+  }
+
+  claim every name in result { @has_name(name) }
+
+  // The names hold these tasks and no other, and any that's before its `since` is named itself.
+  claim if @expand(result) returns found {
+    every task in @tasks { found.has(task.name) == tasks.has(task.name) }
+  }
+
+  claim every task in @tasks {
+    if task.since is some(since) and on < since { result.has(task.name) == tasks.has(task.name) }
+  }
+
+  proof @names_are_distinct()
   done = @with_whole_services(tasks)
   var implied = Set<Text>()
-  for service in @services {
+  for at, service in @services {
+    invariant every name in implied {
+      any outer in @services { done.has(outer.name) and holds(outer, name) }
+    }
+
     if done.has(service.name) { add_parts(edit implied, service) }
   }
 
   var names = List<Text>()
-  for service in @services {
-    if done.has(service.name) and not implied.has(service.name) { names.push(service.name) }
-    for item in service.tasks {
-      // Before its `since` no service does a task, so it has to be named even if its service is.
-      is_too_early = item.since is some(since) and on < since
-      if done.has(item.name) and (is_too_early or not implied.has(item.name)) {
-        names.push(item.name)
-      }
+  for at, service in @services {
+    invariant every name in names { done.has(name) }
+    invariant every earlier in @services[..at] {
+      if done.has(earlier.name) { implied.has(earlier.name) or names.has(earlier.name) }
     }
+
+    invariant every earlier in @services[..at], item in earlier.tasks {
+      if needs_naming(item, done, implied, on) { names.has(item.name) }
+    }
+
+    if done.has(service.name) and not implied.has(service.name) { names.push(service.name) }
+    names.append(
+      service.tasks.filter(item => needs_naming(item, done, implied, on)).map(item => item.name)
+    )
   }
 
+  proof @expands_to(names, done)
   names
+}
+
+// Before its `since` no service does a task, so it has to be named even if its service is.
+fn needs_naming(item: Item, done: Set<Text>, implied: Set<Text>, on: Date) -> Bool {
+  is_too_early = item.since is some(since) and on < since
+  done.has(item.name) and (is_too_early or not implied.has(item.name))
 }
 
 // Returns these tasks' names, and those of the services that hold no other task, however deep.
 fn Schedule.with_whole_services(self, tasks: [Text]) -> Set<Text> {
+  proved require every service in @services { not tasks.has(service.name) }
+
+  claim every name in tasks { result.has(name) }
+  claim every name in result {
+    tasks.has(name) or any service in @services { service.name == name }
+  }
+
+  claim every service in @services, name: Text {
+    if result.has(service.name) and holds(service, name) { result.has(name) }
+  }
+
+  proof @names_are_distinct()
   var found = Set.of(tasks)
 
   // Going forward meets each service after all those that it includes.
   for service in @services {
+    invariant every name in tasks { found.has(name) }
+    invariant every name in found {
+      tasks.has(name) or any other in @services { other.name == name }
+    }
+
+    invariant every other in @services, name: Text {
+      if found.has(other.name) and holds(other, name) { found.has(name) }
+    }
+
     if service.includes.all(name => found.has(name))
         and service.tasks.all(item => found.has(item.name)) {
       found.add(service.name)
