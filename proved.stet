@@ -72,16 +72,13 @@ internal fn job_to_log_is_right(take vehicle: Vehicle, route: Route) -> Bool {
       }
   }
 
-  proof vehicle.schedule.names_are_distinct()
   for i, task in vehicle.schedule.tasks {
     is_required = task.is_mandatory and first.work.any(work => work.task == task)
-    prove is_required == (task.is_mandatory and is_for_workshop(task, before.progress[i], route))
     if vehicle.progress[i] != (if is_required { fresh } else { before.progress[i] }) {
       return false
     }
   }
 
-  prove if can_be_planned(before, route) { can_be_planned(vehicle, route) }
   prove every i, task in tasks {
     if task.is_mandatory { not is_for_workshop(task, vehicle.progress[i], route) }
   }

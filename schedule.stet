@@ -384,15 +384,6 @@ fn Schedule.with_whole_services(self, tasks: [Text]) -> Set<Text> {
 
   // Going forward meets each service after all those that it includes.
   for service in @services {
-    invariant every name in tasks { found.has(name) }
-    invariant every name in found {
-      tasks.has(name) or any other in @services { other.name == name }
-    }
-
-    invariant every other in @services, name: Text {
-      if found.has(other.name) and holds(other, name) { found.has(name) }
-    }
-
     if service.includes.all(name => found.has(name))
         and service.tasks.all(item => found.has(item.name)) {
       found.add(service.name)

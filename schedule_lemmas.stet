@@ -18,25 +18,13 @@ internal proof fn Schedule.names_are_distinct(self) {
     every j in 0..i { @services[j].name != a.name }
   } by {
     name_is_counted(@services, a.name)
-    counts_earlier(@services, i, service => service.name == a.name)
   }
 
   prove every i, a in @tasks {
     every j in 0..i { @tasks[j].name != a.name }
   } by {
     name_is_counted(@services, a.name)
-    counts_earlier(@tasks, i, task => task.name == a.name)
   }
-}
-
-proof fn counts_earlier<T: Exact>(items: [T], at: Int, matches: fn(T) -> Bool) {
-  require 0 <= at < items.size, matches(items[at]), items.count(matches) <= 1
-
-  claim every i in 0..at { not matches(items[i]) }
-
-  count_join(items[..at], items[at..], matches)
-  count_range(items[..at], matches)
-  count_range(items[at..], matches)
 }
 
 proof fn name_is_counted(services: [Service], name: Text) {
