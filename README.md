@@ -26,8 +26,16 @@ The second prints:
     Advised:
       roof seals  major  overdue by Mara River, 2027-01-24
 
-Add the job to the logbook, and run `plan` again to clear the vehicle. If the route has stops, as
-examples/route_with_stops.json does, the plan ends with what the driver does where, and the spares:
+    Log when done:
+      {"type": "job", "date": "2027-01-09", "done": ["bush check", "air filter", "axle oil"]}
+
+Once the work is done, paste that line at the end of the logbook's `entries`, after a comma, and run
+`plan` again to clear the vehicle. It has just the required work, and names a service in place of
+its tasks if all of them are required. Before a task's `since` its service doesn't do it, so it's
+named as well. Only this verdict has a job to log.
+
+If the route has stops, as examples/route_with_stops.json does, the plan also says what the driver
+does where, and the spares:
 
     On the road:
       Ndutu, 2027-01-14     torque suspension
@@ -108,8 +116,9 @@ Then:
     plan = departure.plan(vehicle, service_due.read_route(route_json))
 
 A plan has its `verdict`, the `work` before departure, the jobs `on_the_road` and their `spares()`.
-`plan.verdict.is_cleared()` is true for both verdicts that let the vehicle leave. Each of a route's
-legs is a `Leg { trip, stop }`. test/library.sh has a whole program.
+Its `job_to_log` is a `Job` to pass to `vehicle.record(:job(job))`, or none unless the verdict is
+`work_needed`. `plan.verdict.is_cleared()` is true for both verdicts that let the vehicle leave.
+Each of a route's legs is a `Leg { trip, stop }`. test/library.sh has a whole program.
 
 ## What's proved, and what's tested
 
@@ -155,17 +164,24 @@ answers:
   departure, with or without more, that job is accepted and the vehicle is cleared, unless the route
   was called too long. If just that work, and then each leg and its jobs, are logged as planned, no
   mandatory task is shown as overdue on arriving at the end of any leg.
+- **The job to log.** A plan has one if and only if its verdict is `work_needed`. It's dated the day
+  of departure, and is accepted as the next entry. It resets every required task, whatever its
+  `since`, leaves every other task as it was, and clears the vehicle.
 - **Answers.** Any day from the last entry on gets a status, and any route that leaves then gets a
-  plan. That, and the rule about the work, hold while each task's wear to the end of the route is
-  under 900 trillion km and hours. Checking a schedule, replaying, status and plan never panic.
-  That leaves out adding up the spares, which would only overflow past 9 quintillion of one kind.
+  plan. That, and the rules about the work and the job to log, hold while each task's wear to the
+  end of the route is under 900 trillion km and hours. Checking a schedule, replaying, status and
+  plan never panic. That leaves out adding up the spares, which would only overflow past 9
+  quintillion of one kind.
 
 The proofs stop at the library's edge. In the command, one thing is proved: a plan's exit code is
 chosen to be 0 if and only if the verdict is one of the two that clear. These are only tested:
 - reading JSON into those values, including the names of the fields and their defaults
 - that the command passes on the right files and day, and ends with the code that was chosen
 - the order of the jobs at one stop, and of the spares
-- the printed reports, and which reason a refusal gives
+- which services the job to log names in place of their tasks, and that its names come once each, in
+  the schedule's order
+- the printed reports, that the job to log reads back as it's printed, and which reason a refusal
+  gives
 
 These are checked at run time, as each value is made or read: the ranges of numbers, that a name
 isn't blank and has no control characters, and that a route has legs, in order of date.
