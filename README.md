@@ -122,8 +122,8 @@ Each of a route's legs is a `Leg { trip, stop }`. test/library.sh has a whole pr
 
 ## What's proved, and what's tested
 
-These are proved for all input, from the values that the files were read into up to the library's
-answers:
+These are proved of the library, for all input, once the files have been read. They take the logbook
+at its word, so a wrong date or a missing trip can still clear a vehicle that should stay.
 - **The schedule.** Its tasks are just those that the foreman wrote, with their own factors, whether
   they're mandatory, their `since`, `in_camp` and `spares`, and their own limits or else their
   service's. A schedule is accepted if and only if it meets the rules in NOTES.md and each service
@@ -131,16 +131,18 @@ answers:
 - **Terrain.** Dust, corrugation and crossings add exactly the wear that NOTES.md gives. Rough
   terrain never counts for less than good road, or for less than the factor that was set for it.
 - **Replay.** Every entry is recorded, once and in order, or else the first that's refused is named.
-  An entry is refused only, and always, if it's out of order, has a name that's unknown or was left
-  undone outside its job, runs the odometer backward, or makes a total too large to count. A refused
+  An entry is refused if and only if it's out of order, has an unknown name, leaves undone something
+  that isn't in its job, runs the odometer backward, or makes a total too large to count. A refused
   entry changes nothing.
 - **Jobs.** A job resets the tasks that it names, and from their `since` on, those that today's
   schedule puts inside the services that it names, except those left undone. It changes no other
   task, and nothing but a job takes wear off a task. No task is shown as done before its `since`,
   unless a job on the day that's shown names the task itself.
-- **Odometers.** No entry lowers the vehicle's distance, no trip is lost from it, and what a new
-  odometer shows makes no difference to it. Km that only an odometer shows count exactly once, as
-  good road with exactly one engine hour for each 25 km, against every task that has a record.
+- **Odometers.** No entry lowers the vehicle's distance, no trip is lost from it, and a new
+  odometer's first reading makes no difference to it. If a reading has risen by more than the trips
+  logged since the last one, the extra km count once against every task that has a record, as good
+  road with one engine hour for each 25 km. Only those totals are compared. So a trip that's logged
+  after the reading that covers it counts twice, and can hide unlogged km at the next reading.
 - **Due dates.** A task is due once any of its limits is reached, and overdue once any is passed.
   Its due date is the day that its days run out, or that of the entry which took it to a limit in km
   or hours, whichever is first. The km, hours and days that are left are exact.
@@ -148,35 +150,38 @@ answers:
   of their dates, or with no date if a mandatory one has no record. An optional task with no record
   is left out of both, and if that leaves no task, the service has no record and no date. A task or
   a service that has a record is shown as due or overdue if and only if its due date has come.
-- **Clearance.** The plan lists before departure just the tasks, mandatory or not, that have no
-  record, are overdue, can't be kept from going overdue by stops alone, or would need fewer jobs on
-  the road if done that day. Each has the right reason and legs. The vehicle may leave if and only
-  if none of them is mandatory. It's cleared outright if and only if every mandatory task has a
-  record and, with no work at all, wouldn't be overdue at the end of any leg. The route is called
-  too long if and only if a mandatory task can't get round.
+- **Work before departure.** The plan lists a task, mandatory or not, if and only if it has no
+  record, is overdue, can't be kept from going overdue by stops alone, or would need fewer jobs on
+  the road if done that day. The reason that's given, and any leg in it, are right.
+- **Clearance.** The vehicle is *cleared*, perhaps with work on the road, if and only if no mandatory
+  task is listed before departure. It gets a plain `CLEARED` if and only if every mandatory task has
+  a record and, with no work at all, wouldn't be overdue at the end of any leg. The route is called
+  too long if and only if a mandatory task *can't get round*, which means that it would be overdue
+  even if done before departure and at every stop that can do it.
 - **Jobs on the road.** Each task's jobs are at the last stop that can do it before it would be
   overdue, and one that can't get round has none. The plan has just those jobs, in order of leg. No
   job is planned where it can't be done, and no other choice of stops gets a task round with fewer,
   whether or not it's done before departure. Each spare's total is just what those jobs use.
 - **No stops.** A route with no stops has no jobs on the road, and its plan lists just the tasks
   that have no record or would be overdue at the end of a leg.
-- **The work is enough.** If the required work is logged by its tasks' names on the day of
-  departure, with or without more, that job is accepted and the vehicle is cleared, unless the route
-  was called too long. If just that work, and then each leg and its jobs, are logged as planned, no
-  mandatory task is shown as overdue on arriving at the end of any leg.
+- **The work is enough,** unless the route is called too long. A job on the day of departure that
+  names each required task is accepted and clears the vehicle, even if it does more. Log just the
+  required work, and then each leg and its jobs as planned, by the tasks' own names, and no mandatory
+  task is shown as overdue on arriving at the end of any leg.
 - **The job to log.** A plan has one if and only if its verdict is `work_needed`. It's dated the day
   of departure, and is accepted as the next entry. It resets every required task, whatever its
   `since`, leaves every other task as it was, and clears the vehicle.
-- **Answers.** Any day from the last entry on gets a status, and any route that leaves then gets a
-  plan. That, and the rules about the work and the job to log, hold while each task's wear to the
-  end of the route is under 900 trillion km and hours. Checking a schedule, replaying, status and
-  plan never panic. That leaves out adding up the spares, which would only overflow past 9
-  quintillion of one kind.
+- **Answers.** Any day from the last entry on gets a status, and any route that leaves on such a day
+  gets a plan. Checking a schedule, replaying, status and plan never panic.
+
+Two limits are far beyond any vehicle. A route may be refused if it takes a task's wear past 900
+trillion km or hours, and adding up the spares would overflow past 9 quintillion of one kind.
 
 The proofs stop at the library's edge. In the command, one thing is proved: a plan's exit code is
 chosen to be 0 if and only if the verdict is one of the two that clear. These are only tested:
 - reading JSON into those values, including the names of the fields and their defaults
 - that the command passes on the right files and day, and ends with the code that was chosen
+- that the work before departure lists each task once, in the schedule's order
 - the order of the jobs at one stop, and of the spares
 - which services the job to log names in place of their tasks, and that its names come once each, in
   the schedule's order
