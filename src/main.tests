@@ -669,6 +669,66 @@ test "the job to log comes after the spares, and has no work on the road" with s
   })
 }
 
+test "a job says which of two stops at one place on one day it means" with scenarios {
+  services = check_service(`{"km": 1000}`, [`{"name": "grease", "in_camp": true}`])
+  job = `{"type": "job", "date": "2027-07-05", "done": ["check"]}`
+  legs = [
+    `{"date": "2027-07-10", "place": "Ndutu", "km": 900, "hours": 30, "stop": "camp"}`,
+    `{"date": "2027-07-10", "place": "Ndutu", "km": 90, "hours": 5, "stop": "camp"}`,
+    `{"date": "2027-07-20", "place": "Arusha", "km": 950, "hours": 30}`,
+  ]
+
+  expected = """
+    T 412 DKS, 2027-07-05 to 2027-07-20, 1,940 km
+    CLEARED, provided that the work on the road is done
+
+    On the road:
+      Ndutu (leg 2), 2027-07-10  grease
+
+    """
+
+  with_examples(() => {
+    expect plan_with(services, job, legs) == CommandResult { stdout: expected }
+  })
+}
+
+test "a reason says which leg too, even if the other is further off and has no stop"
+    with scenarios {
+  services = check_service(`{"km": 1000}`, [
+    `{"name": "grease", "in_camp": true, "every": {"km": 500}}`,
+    `{"name": "axle oil", "every": {"km": 505}}`,
+    `{"name": "brakes", "every": {"km": 600}}`,
+  ])
+
+  entries = `{"type": "job", "date": "2027-06-01", "done": ["check"]},`
+    + `{"type": "trip", "date": "2027-06-02", "km": 20, "hours": 1},`
+    + `{"type": "job", "date": "2027-07-05", "done": ["grease"]}`
+  legs = [
+    `{"date": "2027-07-10", "place": "Ndutu", "km": 450, "hours": 15, "stop": "camp"}`,
+    `{"date": "2027-07-10", "place": "Lake Masek", "km": 40, "hours": 2}`,
+    `{"date": "2027-07-10", "place": "Ndutu", "km": 40, "hours": 2}`,
+    `{"date": "2027-07-11", "place": "Ndutu", "km": 60, "hours": 4}`,
+    `{"date": "2027-07-20", "place": "Arusha", "km": 300, "hours": 9}`,
+  ]
+
+  expected = """
+    T 412 DKS, 2027-07-05 to 2027-07-20, 890 km
+    NOT CLEARED, and no work beforehand is enough for this route
+
+    Required before departure:
+      axle oil  check  overdue by Lake Masek, 2027-07-10; even if done, overdue by Ndutu (leg 3), 2027-07-10
+      brakes    check  overdue by Ndutu, 2027-07-11; even if done, overdue by Arusha, 2027-07-20
+
+    On the road:
+      Ndutu (leg 1), 2027-07-10  grease
+
+    """
+
+  with_examples(() => {
+    expect plan_with(services, entries, legs) == CommandResult { exit_code: 1, stdout: expected }
+  })
+}
+
 test "a bad count is refused by name, even for a status" with scenarios {
   task = `{"name": "grease", "spares": [{"name": "grease cartridge", "count": 0}]}`
   job = `{"type": "job", "date": "2027-07-05", "done": ["check"]}`
