@@ -729,6 +729,49 @@ test "a reason says which leg too, even if the other is further off and has no s
   })
 }
 
+// With so few places and days, legs often share both.
+table Spot   | place: Str {
+  nowhere    | ""
+  ndutu      | "Ndutu"
+  lower_case | "ndutu"
+}
+
+data Call { spot: Spot, is_next_day: Bool }
+
+test "each name in a plan means one leg, with a number only if it needs one" (calls: [Call; 4])
+    with scenarios {
+  // Each leg uses up the grease, which is done at every stop. One other task runs out on each leg.
+  tasks = [Text(`{"name": "grease", "in_camp": true}`)]
+    + List.filled_by(4, i => `{"name": "` + "t{i}" + `", "every": {"km": ` + "{100 * i + 1}}}")
+  services = check_service(`{"km": 100}`, tasks.map(task => task[..]))
+  job = `{"type": "job", "date": "2027-07-05", "done": ["check"]}`
+  ends = List.filled_by(4, i => {
+    (calls[i].spot.place, "2027-07-{10 + calls[..i + 1].count(call => call.is_next_day)}")
+  })
+
+  legs = ends.map(((place, date)) => {
+    `{"km": 100, "hours": 4, "stop": "camp", "place": "` + place + `", "date": "` + date + `"}`
+  })
+
+  with_examples(() => {
+    shown = plan_with(services, job, legs.map(leg => leg[..])).stdout
+    for i, (place, date) in ends {
+      name = if place.is_empty() {
+        "leg {i + 1}, {date}"
+      } else if ends.count(end => end == ends[i]) == 1 {
+        "{place}, {date}"
+      } else {
+        "{place} (leg {i + 1}), {date}"
+      }
+
+      reason = "  t{i}  check  overdue by {name}; even if done, overdue by {name}\n"
+      expect shown.contains(reason) and shown.count("; even if done, overdue by {name}\n") == 1
+      expect shown.lines().count(line => line.starts_with("  {name}  "))
+        == if i < 3 { 1 } else { 0 }
+    }
+  })
+}
+
 test "a bad count is refused by name, even for a status" with scenarios {
   task = `{"name": "grease", "spares": [{"name": "grease cartridge", "count": 0}]}`
   job = `{"type": "job", "date": "2027-07-05", "done": ["check"]}`
