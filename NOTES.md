@@ -29,6 +29,7 @@
     it, and calls it too long just if a mandatory one wouldn't last even when done before departure.
 13. The logbook accepts a plan's job to log just as it's printed, as its last entry. That job does
     every task that's required before departure, and never marks any other as done.
+14. Where two legs share a place and date, the plan always says which it means.
 
 ## Other rules
 - A task is *due* at its limit and *overdue* past it, so a route that uses up an interval exactly is

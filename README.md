@@ -49,6 +49,10 @@ does where, and the spares:
 These assume that all the work listed before departure is done that day, even what's only advised.
 Planned work isn't a record, so log each job after its leg, by the task's own name.
 
+A leg that has the same place and date as any other is named with its number, in jobs and in
+reasons, as in `Ndutu (leg 2), 2027-01-14`. Places match exactly, so spell each one the same way
+throughout. A leg with no place is `leg 2, 2027-01-14`.
+
 The verdict is the first of these that applies. Optional tasks never change it.
 
 | When | The report | The library | Exit |

@@ -7,7 +7,7 @@ import service_due/odometer { Distance }
 import service_due/status { ServiceStatus, TaskStatus }
 import service_due/task { Standing, Task }
 import service_due/vehicle { Job }
-import service_due/wear { Hundredths }
+import service_due/wear { Hundredths, Trip }
 
 table label(standing: Standing) -> Str {
   :ok        => "ok"
@@ -57,10 +57,11 @@ pub fn plan_for(name: Str, route: Route, plan: Plan) -> Text {
   back = route.legs[route.legs.size - 1].trip.date
   required = plan.work.filter(work => work.task.is_mandatory)
   advised = plan.work.filter(work => not work.task.is_mandatory)
+  legs = leg_names(route)
   "{name}, {route.departs} to {back}, {number(km)} km\n{verdict_line(plan.verdict)}\n"
-    + section("Required before departure", required.map(work => work_row(work, route)))
-    + section("Advised", advised.map(work => work_row(work, route)))
-    + section("On the road", plan.on_the_road.map(job => job_row(job, route)))
+    + section("Required before departure", required.map(work => work_row(work, legs)))
+    + section("Advised", advised.map(work => work_row(work, legs)))
+    + section("On the road", plan.on_the_road.map(job => job_row(job, legs)))
     + section("Spares to load", plan.spares().map((spare, total) => spare_row(spare, total)))
     + (plan.job_to_log.map(job => "\nLog when done:\n  {entry_line(job)}\n") else "")
 }
@@ -77,30 +78,39 @@ fn section(title: Str, rows: [List<Text>]) -> Text {
   if rows.is_empty() { "" } else { "\n{title}:\n" + unicode.format_table(rows, []) }
 }
 
-fn work_row(work: Work, route: Route) -> List<Text> {
-  ["  {work.task.name}", work.task.service, reason(work, route)]
+fn work_row(work: Work, legs: [Text]) -> List<Text> {
+  ["  {work.task.name}", work.task.service, reason(work, legs)]
 }
 
-fn job_row(job: RoadJob, route: Route) -> List<Text> {
-  ["  {leg_name(route, job.leg)}", task_name(job.task)]
-}
+fn job_row(job: RoadJob, legs: [Text]) -> List<Text> { ["  {legs[job.leg]}", task_name(job.task)] }
 
 fn spare_row(name: Str, total: Int) -> List<Text> { ["  {name}", total.with_commas()] }
 
-fn reason(work: Work, route: Route) -> Text {
+fn reason(work: Work, legs: [Text]) -> Text {
   cause: Text = match work.cause {
     :no_record => "no record of it being done"
     :overdue_already => "overdue at departure"
-    :overdue_on(leg) => "overdue by {leg_name(route, leg)}"
+    :overdue_on(leg) => "overdue by {legs[leg]}"
   }
 
   leg = work.overdue_anyway_on else return cause
-  "{cause}; even if done, overdue by {leg_name(route, leg)}"
+  "{cause}; even if done, overdue by {legs[leg]}"
 }
 
-fn leg_name(route: Route, index: Size) -> Text {
-  leg = route.legs[index].trip
-  if leg.place.is_empty() { "leg {index + 1}, {leg.date}" } else { "{leg.place}, {leg.date}" }
+// What the report calls each leg, with its number if the place and date don't single it out.
+fn leg_names(route: Route) -> List<Text> {
+  var arrivals = Map<(Text, Date), Int>()
+  for leg in route.legs { arrivals.increment((leg.trip.place, leg.trip.date)) }
+
+  List.filled_by(route.legs.size, i => {
+    Trip { place, date, .. } = route.legs[i].trip
+    if place.is_empty() { return "leg {i + 1}, {date}" }
+    if arrivals.get((place, date)) == 1 {
+      "{place}, {date}"
+    } else {
+      "{place} (leg {i + 1}), {date}"
+    }
+  })
 }
 
 fn date_cell(date: Date?) -> Text { date.map(known => "{known}") else "-" }

@@ -74,6 +74,13 @@ test "$code" = 1
 test "$(grep -c '^  leg [1-9]0000,' out)" = 1800
 grep -qx '  rag  1,800,000' out
 
+# The same legs all end at one place, so each job has to say which it means.
+sed 's/"km"/"place": "Ndutu", &/' route.json > one_place.json
+code=0
+"$PROGRAM" plan schedule.json logbook.json one_place.json > out || code=$?
+test "$code" = 1
+test "$(grep -c '^  Ndutu (leg [1-9]0000), 2027-01-02 ' out)" = 1800
+
 # With the innermost task optional, no service is whole. The job to log then names the other 199,
 # and clears the vehicle when it's pasted in.
 sed 's/"t1\.1",/& "mandatory": false,/' schedule.json > optional.json
