@@ -772,6 +772,28 @@ test "each name in a plan means one leg, with a number only if it needs one" (ca
   })
 }
 
+test "the job to log says to change its date if the work was done earlier" with scenarios {
+  tasks = [`{"name": "grease"}`, `{"name": "winch", "since": "2028-01-01"}`]
+  job = `{"type": "job", "date": "2027-06-20", "done": ["check"]}`
+  expected = """
+    T 412 DKS, 2027-07-05 to 2027-07-26, 1,000 km
+    NOT CLEARED until the required work is done and logged
+
+    Required before departure:
+      grease  check  overdue by Arusha, 2027-07-26
+      winch   check  no record of it being done
+
+    Log when done, changing the date if the work was done earlier:
+      \{"type": "job", "date": "2027-07-05", "done": ["check", "winch"]}
+
+    """
+
+  with_examples(() => {
+    expect plan_with(check_service(`{"days": 21}`, tasks), job, [dusty_leg])
+      == CommandResult { exit_code: 1, stdout: expected }
+  })
+}
+
 test "a bad count is refused by name, even for a status" with scenarios {
   task = `{"name": "grease", "spares": [{"name": "grease cartridge", "count": 0}]}`
   job = `{"type": "job", "date": "2027-07-05", "done": ["check"]}`
