@@ -794,6 +794,28 @@ test "the job to log says to change its date if the work was done earlier" with 
   })
 }
 
+type FewDays = Int where 0 <= it <= 4
+
+test "a job that's logged as the report says clears the vehicle just if the work lasts" (
+  days_early: FewDays,
+  days_to_spare: FewDays,
+) with scenarios {
+  // The route takes 21 days. The logbook's last entry is on the day before it departs.
+  services = check_service(`{"days": ` + "{21 + days_to_spare}}", [`{"name": "grease"}`])
+  reading = `{"type": "reading", "date": "2027-07-04", "odometer": 1000}`
+  with_examples(() => {
+    [.., heading, printed] =
+      plan_with(services, reading, [dusty_leg]).stdout.lines() else panic("no report")
+
+    // The foreman pastes the line as it is, unless the report says otherwise.
+    backdated: Int = if heading.contains("changing the date") { days_early } else { 0 }
+    job = printed.replace("2027-07-05", "2027-07-0{5 - backdated}")
+    entries = if backdated > 1 { "{job}, {reading}" } else { "{reading}, {job}" }
+    expect plan_with(services, entries, [dusty_leg]).exit_code
+      == if days_early <= days_to_spare { 0 } else { 1 }
+  })
+}
+
 test "a bad count is refused by name, even for a status" with scenarios {
   task = `{"name": "grease", "spares": [{"name": "grease cartridge", "count": 0}]}`
   job = `{"type": "job", "date": "2027-07-05", "done": ["check"]}`
