@@ -1,10 +1,7 @@
 # Notes
 
 ## Open questions
-- The job to log is meant to name a whole service "in place of all those tasks". But before a task's
-  `since` no service does it (rule 8), so that job wouldn't clear the vehicle (rule 5). For now the
-  job names the service and that task too, as in `["major", "wheel bearings"]`. Should it leave such
-  a service unnamed instead, and list its parts?
+None.
 
 ## Rules that must always hold
 1. A task falls due when the first of its limits is reached, and no later.
@@ -53,7 +50,8 @@
 - A service is *whole* if all its tasks are required, and so are all those of the services that it
   includes at any depth. The job to log names each whole service that no other whole one includes,
   and each required task that those don't do. That includes a task whose `since` is after the day
-  of departure. Names go once each in the schedule's order, with a service before its own tasks.
+  of departure, as in `["check", "winch"]`. Names go once each in the schedule's order, with a
+  service before its own tasks.
 - The job to log is printed on one line. In a name, `"` and `\` get a backslash before them, and
   every other character is printed as it is.
 - Dust and corrugation multiply a trip's distance and engine hours. Where both apply their extras
@@ -81,7 +79,8 @@
   `left_undone` is refused if the task is no longer part of that job, so take it out there.
 - A `since` of `null` is the same as none. Anything else that isn't a date is refused.
 - A plan takes the work to be done on the day of departure. Work that's done earlier has used some
-  of its days, so the vehicle is only cleared by planning again once the job is logged.
+  of its days, so the vehicle is only cleared by planning again once the job is logged with its true
+  date. The heading of the job to log says to change it.
 - Names match exactly, and no two services or tasks share one. They can't be blank or have control
   characters. Nor can a spare's name, which also matches exactly, but may repeat anywhere.
 - A `stop` of `null` is the same as none, but `in_camp` and `spares` can't be `null`. A logbook's

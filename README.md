@@ -26,13 +26,20 @@ The second prints:
     Advised:
       roof seals  major  overdue by Mara River, 2027-01-24
 
-    Log when done:
+    Log when done, changing the date if the work was done earlier:
       {"type": "job", "date": "2027-01-09", "done": ["bush check", "air filter", "axle oil"]}
 
 Once the work is done, paste that line at the end of the logbook's `entries`, after a comma, and run
 `plan` again to clear the vehicle. It has just the required work, and names a service in place of
 its tasks if all of them are required. Before a task's `since` its service doesn't do it, so it's
 named as well. Only this verdict has a job to log.
+
+The line is dated the day of departure. If the work was done earlier, change the date to that day,
+since a task's days count from the date in the logbook. Otherwise a check that lasts 21 days, and
+was done two days early, is cleared for a 21-day route and overdue for the last two. The entry then
+goes in order of date, which may not be at the end: below the trips that were made before the work,
+and above those made after it. Always plan again, as early work may not last the route, and a date
+before a task's `since` needs that task's own name.
 
 If the route has stops, as examples/route_with_stops.json does, the plan also says what the driver
 does where, and the spares:

@@ -20,7 +20,9 @@ fn refusal(message: Str) -> CommandResult {
   CommandResult { exit_code: 2, stderr: "service-due: {message}\n" }
 }
 
-fn log_section(entry: Str) -> Text { "\nLog when done:\n  {entry}\n" }
+fn log_section(entry: Str) -> Text {
+  "\nLog when done, changing the date if the work was done earlier:\n  {entry}\n"
+}
 
 test "status lists each service with its tasks" with scenarios {
   expected = """
@@ -153,7 +155,7 @@ test "a task that was added after a service's last job has to be done" with scen
     Required before departure:
       wheel bearings  major  no record of it being done
 
-    Log when done:
+    Log when done, changing the date if the work was done earlier:
       \{"type": "job", "date": "2027-01-09", "done": ["wheel bearings"]}
 
     """
@@ -211,7 +213,7 @@ test "km that no trip explains use up engine hours" with scenarios {
     Required before departure:
       engine oil  engine  overdue at departure
 
-    Log when done:
+    Log when done, changing the date if the work was done earlier:
       \{"type": "job", "date": "2027-01-09", "done": ["engine"]}
 
     """

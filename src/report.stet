@@ -63,7 +63,12 @@ pub fn plan_for(name: Str, route: Route, plan: Plan) -> Text {
     + section("Advised", advised.map(work => work_row(work, legs)))
     + section("On the road", plan.on_the_road.map(job => job_row(job, legs)))
     + section("Spares to load", plan.spares().map((spare, total) => spare_row(spare, total)))
-    + (plan.job_to_log.map(job => "\nLog when done:\n  {entry_line(job)}\n") else "")
+    + (plan.job_to_log.map(job => log_section(job)) else "")
+}
+
+// The job is dated the day of departure, which would give earlier work days that it doesn't have.
+fn log_section(job: Job) -> Text {
+  "\nLog when done, changing the date if the work was done earlier:\n  {entry_line(job)}\n"
 }
 
 fn entry_line(job: Job) -> Text {
