@@ -818,6 +818,25 @@ test "a job that's logged as the report says clears the vehicle just if the work
   })
 }
 
+test "a clearance that rests on km that no trip explains says so" with scenarios {
+  services = check_service(`{"km": 1000}`, [`{"name": "air filter", "wear": {"dust": 2}}`])
+  entries = `{"type": "job", "date": "2027-06-01", "done": ["check"]},`
+    + `{"type": "reading", "date": "2027-07-01", "odometer": 1600}`
+  leg = `{"date": "2027-07-06", "place": "Arusha", "km": 100, "hours": 4}`
+  expected = """
+    T 412 DKS, 2027-07-05 to 2027-07-06, 100 km
+    CLEARED
+
+    Warnings:
+      km that no trip explains, counted as good road: 600
+
+    """
+
+  with_examples(() => {
+    expect plan_with(services, entries, [leg]) == CommandResult { stdout: expected }
+  })
+}
+
 test "a bad count is refused by name, even for a status" with scenarios {
   task = `{"name": "grease", "spares": [{"name": "grease cartridge", "count": 0}]}`
   job = `{"type": "job", "date": "2027-07-05", "done": ["check"]}`
