@@ -837,6 +837,74 @@ test "a clearance that rests on km that no trip explains says so" with scenarios
   })
 }
 
+table Limit | json: Str {
+  km        | `{"km": 9000}`
+  hours     | `{"hours": 900}`
+  days      | `{"days": 90}`
+}
+
+data Upkeep { limit: Limit, is_mandatory: Bool }
+
+// A job is for one of two tasks, and an odometer has turned this far since it was last read.
+type Few = Int where 0 <= it <= 2
+type Event = job(is_first: Bool) | trip(km: Few, hours: Few) | reading(Few) | new_odometer(Few)
+
+fn services_for(upkeep: [Upkeep]) -> Text {
+  tasks = List.filled_by(upkeep.size, i => {
+    `{"name": "`
+      + "t{i}"
+      + `", "every": `
+      + upkeep[i].limit.json
+      + `, "mandatory": `
+      + "{upkeep[i].is_mandatory}}"
+  })
+
+  check_service("\{}", tasks.map(task => task[..]))
+}
+
+fn entries_for(events: [Event]) -> Text {
+  var entries = List<Text>(), shown = 1000
+  for event in events {
+    if event is :reading(turned) | :new_odometer(turned) { shown += turned }
+    fields: Text = match event {
+      :job(is_first) => `"job", "done": ` + if is_first { `["t0"]` } else { `["t1"]` }
+      :trip(km, hours) => `"trip", "km": ` + "{km}" + `, "hours": ` + "{hours}"
+      :reading(_) => `"reading", "odometer": ` + "{shown}"
+      :new_odometer(_) => `"odometer_replaced", "new_reading": 0, "old_reading": ` + "{shown}"
+    }
+
+    if event is :new_odometer(_) { shown = 0 }
+    entries.push(`{"date": "2027-01-01", "type": ` + fields + "}")
+  }
+
+  entries.join(",")
+}
+
+// The status's table, which has what's left of each task.
+fn amounts_left(upkeep: [Upkeep], events: [Event]) -> Text {
+  run_on(services_for(upkeep), entries_for(events), status_command).stdout.lines()[2..6].join("\n")
+}
+
+// Whether the status and the plan have this warning.
+fn warned_of(warning: Str, upkeep: [Upkeep], events: [Event]) -> List<Bool> {
+  [status_command, plan_command].map(command => {
+    run_with(services_for(upkeep), entries_for(events), command).stdout.contains("  {warning}: ")
+  })
+}
+
+test "both reports warn just if what's left would differ by the trips alone" (
+  upkeep: [Upkeep; 2],
+  history: [Event; 5],
+) with scenarios {
+  events = [Event.job(true)] + history[..]
+  trips_alone = events.filter(event => event is :job(_) | :trip(_, _))
+  with_examples(() => {
+    is_guess = amounts_left(upkeep, events) != amounts_left(upkeep, trips_alone)
+    expect warned_of("km that no trip explains, counted as good road", upkeep, events)
+      == [is_guess, is_guess]
+  })
+}
+
 test "a bad count is refused by name, even for a status" with scenarios {
   task = `{"name": "grease", "spares": [{"name": "grease cartridge", "count": 0}]}`
   job = `{"type": "job", "date": "2027-07-05", "done": ["check"]}`
