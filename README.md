@@ -17,6 +17,9 @@ The second prints:
     Land Cruiser T 412 DKS, 2027-01-09 to 2027-01-30, 1,650 km
     NOT CLEARED until the required work is done and logged
 
+    Warnings:
+      km that no trip explains, counted as good road: 4,560
+
     Required before departure:
       grease driveline   bush check  overdue by Mara River, 2027-01-24
       torque suspension  bush check  overdue by Mara River, 2027-01-24

@@ -11,6 +11,7 @@ import ./spares { Spare }
 import ./status
 import ./task { Progress, Task, TooMuchWear, exceeds }
 import ./vehicle { Entry, Job, Problem, Vehicle }
+import ./warnings { Warnings }
 import ./wear { Trip, Wear }
 
 pub type Stop = camp | garage
@@ -66,7 +67,8 @@ pub data Plan {
   verdict: Verdict,
   work: List<Work>,
   on_the_road: List<RoadJob>,  // by leg, and then in the schedule's order
-  job_to_log: Job? = none,     // the required work as a logbook's entry, if it clears the vehicle
+  job_to_log: Job? = none,  // the required work as a logbook's entry, if it clears the vehicle
+  warnings: Warnings = Warnings {},  // for the vehicle as it stands, before any of this work
 }
 
 // What the jobs on the road use in all, by name and in order of first need.
@@ -360,7 +362,7 @@ pub fn plan(vehicle: Vehicle, route: Route) -> Plan fails Problem {
   verdict = verdict_for(work, on_the_road)
   job_to_log: Job? = if verdict is :work_needed { job_for(work, vehicle, route) } else { none }
 
-  Plan { verdict, work, on_the_road, job_to_log }
+  Plan { verdict, work, on_the_road, job_to_log, warnings: warnings.of_vehicle(vehicle) }
 }
 
 fn job_for(work: [Work], vehicle: Vehicle, route: Route) -> Job {

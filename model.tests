@@ -8,6 +8,7 @@ import ./schedule { Item, Schedule, Service }
 import ./status { TaskStatus }
 import ./task { Limits, Standing }
 import ./vehicle { Job, Reading, Replacement, Vehicle }
+import ./warnings { Warnings }
 import ./wear { Factors, Hundredths, Trip }
 
 type Few = Int where 0 <= it <= 3
@@ -168,6 +169,28 @@ fn expected_of_service(own: [Expected], rules: [Rule]) -> (Standing, Date?) {
   (if tasks.any(task => task.standing is :due) { :due } else { :ok }, due_on)
 }
 
+// What has been logged since the task was last done, as the logbook up to each of those steps.
+fn since_done(rule: Rule, task: Int, steps: [Step]) -> List<List<Step>> {
+  logbooks = indexes(steps.size).map(i => copy steps[..i + 1])
+  last_job = logbooks.find_last_where(so_far => ends_by_doing(rule, task, so_far)) else return []
+  copy logbooks[last_job + 1..]
+}
+
+fn expected_warnings(written: Written, steps: [Step]) -> Warnings {
+  var unexplained = 0
+  for task in 0..task_count {
+    rule = written.rule(task)
+    var km = 0
+    for so_far in since_done(rule, task, steps) {
+      if so_far[so_far.size - 1].action is not :drive(_) { km += km_added(so_far) }
+    }
+
+    if (rule.limits.km else rule.limits.hours) is not none { unexplained = max(unexplained, km) }
+  }
+
+  Warnings { unexplained_km: Hundredths(unexplained) }
+}
+
 // The rest turns the model's values into the library's, and back.
 
 fn limits_for(limits: Every) -> Limits {
@@ -256,6 +279,8 @@ test "the status matches the model's" (drawn: Written, history: List<Step>, days
   today = day_of(steps) + days_later
   expect vehicle.odometer.distance
     == Hundredths(indexes(steps.size).sum(i => km_added(steps[..i + 1])))
+
+  expect warnings.of_vehicle(vehicle) == expected_warnings(written, steps)
 
   services = status.of_services(vehicle, day(today))
   expect services.map(service => service.name) == ["minor", "medium", "major"]
@@ -365,6 +390,7 @@ fn check_plan(written: Written, steps: [Step], legs: [Stage]) {
   var vehicle = replayed(written, steps)
   plan = departure.plan(vehicle, route)
   expect plan.verdict == expected_verdict(mandatory)
+  expect plan.warnings == expected_warnings(written, steps)
   expect departure.cleared_vehicle_lasts(vehicle, route)
   expect plan.work.map(work => (work.task.name, work.overdue_anyway_on.map(leg => Int(leg))))
     == tasks

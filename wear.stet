@@ -32,7 +32,11 @@ pub data Factors {
   crossing_km: Amount = 0,  // what each river crossing adds to the distance
 }
 
-pub data Wear { km: Worn = 0, hours: Worn = 0 } where km >= 0 and hours >= 0
+pub data Wear {
+  km: Worn = 0,
+  hours: Worn = 0,
+  unexplained_km: Hundredths = 0,  // those of the km that only an odometer showed
+} where km >= 0 and hours >= 0, 0 <= unexplained_km.units <= km.units / 100
 
 pub fn Factors.wear_from(self, trip: Trip) -> Wear {
   claim never panics
@@ -84,7 +88,11 @@ const assumed_speed = 25
 
 // Nothing is known of km that nobody logged, so they count as good road at an assumed speed.
 internal fn Wear.of_unlogged(km: Amount) -> Wear {
-  Wear { km: Worn.units(100 * km.units), hours: Worn.units(100 * km.units / assumed_speed) }
+  Wear {
+    km: Worn.units(100 * km.units),
+    hours: Worn.units(100 * km.units / assumed_speed),
+    unexplained_km: km,
+  }
 }
 
 // Whether these ten-thousandths can be added. There's room for about 900 trillion km or hours.
@@ -100,5 +108,9 @@ pub fn Wear.plus(self, more: Wear) -> Wear? {
       and total.hours.units == @hours.units + more.hours.units
   }
 
-  Wear { km: try @km.checked_add(more.km), hours: try @hours.checked_add(more.hours) }
+  Wear {
+    km: try @km.checked_add(more.km),
+    hours: try @hours.checked_add(more.hours),
+    unexplained_km: @unexplained_km + more.unexplained_km,
+  }
 }

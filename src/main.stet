@@ -10,6 +10,7 @@ import zone
 import service_due/departure
 import service_due/status
 import service_due/vehicle { Vehicle }
+import service_due/warnings
 import ./report
 
 const exit_not_cleared: u8 = 1
@@ -65,7 +66,8 @@ fn answer(command: Command) -> Answer {
       (name, vehicle) = load_vehicle(schedule, logbook)
       on = options.on else today()
       services = status.of_services(vehicle, on) catch e { fail BadInput { message: "{e}" } }
-      Answer { text: report.status_of(name, vehicle.odometer.distance, on, services) }
+      distance = vehicle.odometer.distance
+      Answer { text: report.status_of(name, distance, on, services, warnings.of_vehicle(vehicle)) }
     }
     :plan(schedule, logbook, route_file) => {
       (name, vehicle) = load_vehicle(schedule, logbook)

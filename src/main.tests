@@ -24,6 +24,10 @@ fn log_section(entry: Str) -> Text {
   "\nLog when done, changing the date if the work was done earlier:\n  {entry}\n"
 }
 
+fn unexplained(km: Str) -> Text {
+  "\nWarnings:\n  km that no trip explains, counted as good road: {km}\n"
+}
+
 test "status lists each service with its tasks" with scenarios {
   expected = """
     Land Cruiser T 412 DKS on 2027-01-20, with 187,860 km in all
@@ -39,6 +43,9 @@ test "status lists each service with its tasks" with scenarios {
       axle oil               DUE       2027-01-20  2026-01-20   11,540           -          0
       brake fluid            ok        2027-12-01  2026-12-01   19,040           -        315
       roof seals (optional)  DUE       2027-01-20  2026-01-20   14,540           -          0
+
+    Warnings:
+      km that no trip explains, counted as good road: 4,560
 
     """
 
@@ -63,6 +70,9 @@ test "plan lists the work, and clears the vehicle once that's logged" with scena
   required = """
     NOT CLEARED until the required work is done and logged
 
+    Warnings:
+      km that no trip explains, counted as good road: 4,560
+
     Required before departure:
       grease driveline   bush check  overdue by Mara River, 2027-01-24
       torque suspension  bush check  overdue by Mara River, 2027-01-24
@@ -79,7 +89,7 @@ test "plan lists the work, and clears the vehicle once that's logged" with scena
 
     write_file("logbook", logbook_json.replace("510}", "510}, " + job))
     expect run_command("plan schedule logbook route")
-      == CommandResult { stdout: heading + "CLEARED\n" + advised }
+      == CommandResult { stdout: heading + "CLEARED\n" + unexplained("4,560") + advised }
   })
 }
 
@@ -210,6 +220,9 @@ test "km that no trip explains use up engine hours" with scenarios {
   required = """
     NOT CLEARED until the required work is done and logged
 
+    Warnings:
+      km that no trip explains, counted as good road: 40,000
+
     Required before departure:
       engine oil  engine  overdue at departure
 
@@ -224,7 +237,7 @@ test "km that no trip explains use up engine hours" with scenarios {
 
     // 4,000 km are 160 hours, which leaves just the 90 that the route needs.
     expect run_with(engine, oil_change + reading.replace("41000", "5000"), plan_command)
-      == CommandResult { stdout: heading + "CLEARED\n" }
+      == CommandResult { stdout: heading + "CLEARED\n" + unexplained("4,000") }
   })
 }
 
@@ -240,6 +253,9 @@ test "those hours aren't rounded, and set the due date, across a new odometer" w
                   standing  due on      last done   km left  hours left  days left
     engine        OVERDUE   2026-09-01
       engine oil  OVERDUE   2026-09-01  2026-01-10        -     -0.0004          -
+
+    Warnings:
+      km that no trip explains, counted as good road: 5,000.01
 
     """
 

@@ -7,6 +7,7 @@ import service_due/odometer { Distance }
 import service_due/status { ServiceStatus, TaskStatus }
 import service_due/task { Standing, Task }
 import service_due/vehicle { Job }
+import service_due/warnings { Warnings }
 import service_due/wear { Hundredths, Trip }
 
 table label(standing: Standing) -> Str {
@@ -16,7 +17,13 @@ table label(standing: Standing) -> Str {
   :no_record => "NO RECORD"
 }
 
-pub fn status_of(name: Str, distance: Distance, on: Date, services: [ServiceStatus]) -> Text {
+pub fn status_of(
+  name: Str,
+  distance: Distance,
+  on: Date,
+  services: [ServiceStatus],
+  warnings: Warnings,
+) -> Text {
   var rows: List<List<Text>> = [
     ["", "standing", "due on", "last done", "km left", "hours left", "days left"],
   ]
@@ -27,6 +34,13 @@ pub fn status_of(name: Str, distance: Distance, on: Date, services: [ServiceStat
 
   "{name} on {on}, with {number<Hundredths>(distance)} km in all\n\n"
     + unicode.format_table(rows, [:left, :left, :left, :left, :right, :right, :right])
+    + warning_section(warnings)
+}
+
+fn warning_section(warnings: Warnings) -> Text {
+  figures = [("km that no trip explains, counted as good road", warnings.unexplained_km)]
+  shown = figures.filter(((_, km)) => km > 0)
+  section("Warnings", shown.map(((what, km)) => ["  {what}: {number<Hundredths>(km)}"]))
 }
 
 fn task_row(line: TaskStatus) -> List<Text> {
@@ -59,6 +73,7 @@ pub fn plan_for(name: Str, route: Route, plan: Plan) -> Text {
   advised = plan.work.filter(work => not work.task.is_mandatory)
   legs = leg_names(route)
   "{name}, {route.departs} to {back}, {number(km)} km\n{verdict_line(plan.verdict)}\n"
+    + warning_section(plan.warnings)
     + section("Required before departure", required.map(work => work_row(work, legs)))
     + section("Advised", advised.map(work => work_row(work, legs)))
     + section("On the road", plan.on_the_road.map(job => job_row(job, legs)))
