@@ -921,6 +921,105 @@ test "both reports warn just if what's left would differ by the trips alone" (
   })
 }
 
+test "each warning has the most km of any task whose limits it bears on" with scenarios {
+  services = check_service(`{"days": 365}`, [
+    `{"name": "canvas"}`,
+    `{"name": "seats", "every": {"km": 9000}, "mandatory": false}`,
+    `{"name": "engine oil", "every": {"hours": 250}, "wear": {"dust": 2}}`,
+    `{"name": "coolant", "every": {"hours": 500}}`,
+    `{"name": "winch", "every": {"hours": 500}}`,
+  ])
+
+  entries = [
+    `{"type": "job", "date": "2027-01-10", "done": ["canvas"]}`,
+    `{"type": "reading", "date": "2027-02-01", "odometer": 6000}`,
+    `{"type": "job", "date": "2027-02-01", "done": ["seats"]}`,
+    `{"type": "trip", "date": "2027-03-01", "km": 700, "hours": 0}`,
+    `{"type": "reading", "date": "2027-03-01", "odometer": 7700}`,
+    `{"type": "job", "date": "2027-03-02", "done": ["engine oil"]}`,
+    `{"type": "trip", "date": "2027-04-01", "km": 300, "hours": 0, "dusty": true}`,
+    `{"type": "job", "date": "2027-04-02", "done": ["coolant"]}`,
+    `{"type": "trip", "date": "2027-05-01", "km": 40.25, "hours": 0}`,
+    `{"type": "trip", "date": "2027-05-02", "km": 100, "hours": 0.01}`,
+    `{"type": "odometer_replaced", "date": "2027-06-01", "old_reading": 8390.75, "new_reading": 0}`,
+  ]
+
+  expected = """
+    T 412 DKS on 2027-07-05, with 8,390.75 km in all
+
+                        standing   due on      last done    km left  hours left  days left
+    check               NO RECORD  -
+      canvas            ok         2028-01-10  2027-01-10         -           -        189
+      seats (optional)  ok         2028-02-01  2027-02-01  6,609.25           -        211
+      engine oil        ok         2028-03-01  2027-03-02         -      239.97        240
+      coolant           ok         2028-04-01  2027-04-02         -      489.97        271
+      winch             NO RECORD  -           -                  -           -          -
+
+    Warnings:
+      km that no trip explains, counted as good road: 1,250.5
+      km of trips with no engine hours: 340.25
+
+    """
+
+  with_examples(() => {
+    expect run_on(services, entries.join(","), "status schedule logbook --on 2027-07-05")
+      == CommandResult { stdout: expected }
+  })
+}
+
+test "a plan begins with its warnings, which include legs with no hours" with scenarios {
+  services = `{"name": "engine", "every": {"hours": 100}, "tasks": [{"name": "engine oil"}]},`
+    + `{"name": "body", "every": {"days": 20}, "tasks": [{"name": "canvas"}]}`
+  entries = [
+    `{"type": "job", "date": "2027-06-01", "done": ["engine", "body"]}`,
+    `{"type": "trip", "date": "2027-06-20", "km": 3000, "hours": 0}`,
+    `{"type": "reading", "date": "2027-07-01", "odometer": 4050}`,
+  ]
+
+  legs = [
+    `{"date": "2027-07-10", "place": "Ndutu", "km": 700, "hours": 0}`,
+    `{"date": "2027-07-15", "place": "Seronera", "km": 200, "hours": 12}`,
+    `{"date": "2027-07-20", "place": "Arusha", "km": 500, "hours": 0, "dusty": true}`,
+  ]
+
+  expected = """
+    T 412 DKS, 2027-07-05 to 2027-07-20, 1,400 km
+    NOT CLEARED until the required work is done and logged
+
+    Warnings:
+      km that no trip explains, counted as good road: 50
+      km of trips with no engine hours: 3,000
+      km of this route with no engine hours: 1,200
+
+    Required before departure:
+      canvas  body  overdue at departure
+
+    Log when done, changing the date if the work was done earlier:
+      \{"type": "job", "date": "2027-07-05", "done": ["body"]}
+
+    """
+
+  with_examples(() => {
+    expect plan_with(services, entries.join(","), legs)
+      == CommandResult { exit_code: 1, stdout: expected }
+  })
+}
+
+test "there's no warning of km before a job, or of hours that no task counts" with scenarios {
+  services = check_service(`{"km": 3000}`, [`{"name": "grease"}`])
+  entries = [
+    `{"type": "job", "date": "2027-05-01", "done": ["check"]}`,
+    `{"type": "reading", "date": "2027-06-01", "odometer": 1600}`,
+    `{"type": "job", "date": "2027-06-01", "done": ["check"]}`,
+    `{"type": "trip", "date": "2027-06-20", "km": 300, "hours": 0}`,
+  ]
+
+  with_examples(() => {
+    expect plan_with(services, entries.join(","), [dusty_leg])
+      == CommandResult { stdout: "T 412 DKS, 2027-07-05 to 2027-07-26, 1,000 km\nCLEARED\n" }
+  })
+}
+
 test "a bad count is refused by name, even for a status" with scenarios {
   task = `{"name": "grease", "spares": [{"name": "grease cartridge", "count": 0}]}`
   job = `{"type": "job", "date": "2027-07-05", "done": ["check"]}`
