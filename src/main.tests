@@ -1020,6 +1020,46 @@ test "there's no warning of km before a job, or of hours that no task counts" wi
   })
 }
 
+test "both reports warn just if what's left would differ had every trip taken time" (
+  upkeep: [Upkeep; 2],
+  history: [Event; 5],
+) with scenarios {
+  events = [Event.job(true)] + history[..]
+  timed = events.map(event => {
+    if event is :trip(km, 0) and km > 0 { Event.trip(km, 1) } else { event }
+  })
+
+  with_examples(() => {
+    is_missing = amounts_left(upkeep, events) != amounts_left(upkeep, timed)
+    expect warned_of("km of trips with no engine hours", upkeep, events) == [is_missing, is_missing]
+  })
+}
+
+data Stretch { km: Few, hours: Few }
+
+// The plan if any leg that moves in no time takes this many hours.
+fn plan_timed(upkeep: [Upkeep], events: [Event], route: [Stretch], missing_hours: Int) -> Text {
+  legs = route.map(leg => {
+    hours = if leg.hours == 0 and leg.km > 0 { missing_hours } else { leg.hours }
+    `{"date": "2027-07-06", "km": ` + "{leg.km}" + `, "hours": ` + "{hours}}"
+  })
+
+  plan_with(services_for(upkeep), entries_for(events), legs.map(leg => leg[..])).stdout
+}
+
+test "a plan warns just if the hours that its legs leave out could make a task overdue" (
+  upkeep: [Upkeep; 2],
+  route: [Stretch; 3],
+) with scenarios {
+  events: List<Event> = each([], [:job(true), :job(false)])
+  with_examples(() => {
+    could_matter = plan_timed(upkeep, events, route, 901).contains("even if done")
+    expect plan_timed(upkeep, events, route, 0)
+        .contains("  km of this route with no engine hours: ")
+      == could_matter
+  })
+}
+
 test "a bad count is refused by name, even for a status" with scenarios {
   task = `{"name": "grease", "spares": [{"name": "grease cartridge", "count": 0}]}`
   job = `{"type": "job", "date": "2027-07-05", "done": ["check"]}`
