@@ -27,7 +27,7 @@ None.
 13. The logbook accepts a plan's job to log just as it's printed, as its last entry. That job does
     every task that's required before departure, and never marks any other as done.
 14. Where two legs share a place and date, the plan always says which it means.
-15. While a task's km or hours left rest on unexplained km, both reports say so.
+15. While a task's km or hours left rest on unexplained km or missing hours, both reports say so.
 
 ## Other rules
 - A task is *due* at its limit and *overdue* past it, so a route that uses up an interval exactly is

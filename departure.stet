@@ -7,12 +7,13 @@ part proved, road, road_lemmas
 import format
 import json { Json }
 import time { Date }
+import ./odometer { Distance }
 import ./spares { Spare }
 import ./status
 import ./task { Progress, Task, TooMuchWear, exceeds }
 import ./vehicle { Entry, Job, Problem, Vehicle }
 import ./warnings { Warnings }
-import ./wear { Trip, Wear }
+import ./wear { Hundredths, Trip, Wear }
 
 pub type Stop = camp | garage
 
@@ -362,7 +363,18 @@ pub fn plan(vehicle: Vehicle, route: Route) -> Plan fails Problem {
   verdict = verdict_for(work, on_the_road)
   job_to_log: Job? = if verdict is :work_needed { job_for(work, vehicle, route) } else { none }
 
-  Plan { verdict, work, on_the_road, job_to_log, warnings: warnings.of_vehicle(vehicle) }
+  Plan { verdict, work, on_the_road, job_to_log, warnings: warnings_for(vehicle, route) }
+}
+
+fn warnings_for(vehicle: Vehicle, route: Route) -> Warnings {
+  var km: Distance = 0
+  if vehicle.schedule.tasks.any(task => task.limits.hours is not none) {
+    for leg in route.legs {
+      km = Hundredths.checked_add(km, leg.trip.km_without_hours()) else fail Problem.too_large
+    }
+  }
+
+  Warnings { ..warnings.of_vehicle(vehicle), route_km_without_hours: km }
 }
 
 fn job_for(work: [Work], vehicle: Vehicle, route: Route) -> Job {

@@ -176,19 +176,36 @@ fn since_done(rule: Rule, task: Int, steps: [Step]) -> List<List<Step>> {
   copy logbooks[last_job + 1..]
 }
 
-fn expected_warnings(written: Written, steps: [Step]) -> Warnings {
-  var unexplained = 0
+fn untimed_km(step: Step) -> Int {
+  if step.action is :drive(drive) and drive.hours == 0 { drive.km } else { 0 }
+}
+
+fn expected_warnings(written: Written, steps: [Step], legs: [Step]) -> Warnings {
+  var unexplained = 0, of_trips = 0, of_route = 0
   for task in 0..task_count {
     rule = written.rule(task)
-    var km = 0
+    var read_km = 0, trip_km = 0
     for so_far in since_done(rule, task, steps) {
-      if so_far[so_far.size - 1].action is not :drive(_) { km += km_added(so_far) }
+      step = so_far[so_far.size - 1]
+      if step.action is not :drive(_) { read_km += km_added(so_far) }
+      trip_km += untimed_km(step)
     }
 
-    if (rule.limits.km else rule.limits.hours) is not none { unexplained = max(unexplained, km) }
+    if (rule.limits.km else rule.limits.hours) is not none {
+      unexplained = max(unexplained, read_km)
+    }
+
+    if rule.limits.hours is not none {
+      of_trips = max(of_trips, trip_km)
+      of_route = legs.sum(leg => untimed_km(leg))
+    }
   }
 
-  Warnings { unexplained_km: Hundredths(unexplained) }
+  Warnings {
+    unexplained_km: Hundredths(unexplained),
+    trip_km_without_hours: Hundredths(of_trips),
+    route_km_without_hours: Hundredths(of_route),
+  }
 }
 
 // The rest turns the model's values into the library's, and back.
@@ -280,7 +297,7 @@ test "the status matches the model's" (drawn: Written, history: List<Step>, days
   expect vehicle.odometer.distance
     == Hundredths(indexes(steps.size).sum(i => km_added(steps[..i + 1])))
 
-  expect warnings.of_vehicle(vehicle) == expected_warnings(written, steps)
+  expect warnings.of_vehicle(vehicle) == expected_warnings(written, steps, [])
 
   services = status.of_services(vehicle, day(today))
   expect services.map(service => service.name) == ["minor", "medium", "major"]
@@ -390,7 +407,7 @@ fn check_plan(written: Written, steps: [Step], legs: [Stage]) {
   var vehicle = replayed(written, steps)
   plan = departure.plan(vehicle, route)
   expect plan.verdict == expected_verdict(mandatory)
-  expect plan.warnings == expected_warnings(written, steps)
+  expect plan.warnings == expected_warnings(written, steps, legs.map(leg => leg.step()))
   expect departure.cleared_vehicle_lasts(vehicle, route)
   expect plan.work.map(work => (work.task.name, work.overdue_anyway_on.map(leg => Int(leg))))
     == tasks

@@ -25,6 +25,11 @@ pub data Trip {
   crossings: Crossings = 0,
 }
 
+// No vehicle moves in no time, so these are km whose hours nobody knew.
+internal fn Trip.km_without_hours(self) -> Amount {
+  if @hours == 0 { @km } else { 0 }
+}
+
 // How much harder than good road the terrain is on a part.
 pub data Factors {
   dust: Factor = 1,
@@ -35,8 +40,12 @@ pub data Factors {
 pub data Wear {
   km: Worn = 0,
   hours: Worn = 0,
-  unexplained_km: Hundredths = 0,  // those of the km that only an odometer showed
-} where km >= 0 and hours >= 0, 0 <= unexplained_km.units <= km.units / 100
+  unexplained_km: Hundredths = 0,    // those of the km that only an odometer showed
+  km_without_hours: Hundredths = 0,  // those of trips with no hours, before terrain is counted
+}
+  where km >= 0 and hours >= 0,
+    0 <= unexplained_km.units <= km.units / 100,
+    0 <= km_without_hours.units <= km.units / 100
 
 pub fn Factors.wear_from(self, trip: Trip) -> Wear {
   claim never panics
@@ -62,6 +71,7 @@ pub fn Factors.wear_from(self, trip: Trip) -> Wear {
   Wear {
     km: Worn.units(trip.km.units * percent + @crossing_km.units * 100 * trip.crossings),
     hours: Worn.units(trip.hours.units * percent),
+    km_without_hours: trip.km_without_hours(),
   }
 }
 
@@ -112,5 +122,6 @@ pub fn Wear.plus(self, more: Wear) -> Wear? {
     km: try @km.checked_add(more.km),
     hours: try @hours.checked_add(more.hours),
     unexplained_km: @unexplained_km + more.unexplained_km,
+    km_without_hours: @km_without_hours + more.km_without_hours,
   }
 }

@@ -659,12 +659,16 @@ test "the job to log comes after the spares, and has no work on the road" with s
   required = """
     NOT CLEARED until the required work is done and logged
 
+    Warnings:
+      km of trips with no engine hours: 1,900
+
     Required before departure:
       grease driveline  bush check  overdue by Seronera, 2027-07-15
 
     """
 
   cleared = "CLEARED, provided that the work on the road is done\n"
+    + "\nWarnings:\n  km of trips with no engine hours: 1,900\n"
   on_the_road = """
 
     On the road:

@@ -38,7 +38,11 @@ pub fn status_of(
 }
 
 fn warning_section(warnings: Warnings) -> Text {
-  figures = [("km that no trip explains, counted as good road", warnings.unexplained_km)]
+  figures = [
+    ("km that no trip explains, counted as good road", warnings.unexplained_km),
+    ("km of trips with no engine hours", warnings.trip_km_without_hours),
+    ("km of this route with no engine hours", warnings.route_km_without_hours),
+  ]
   shown = figures.filter(((_, km)) => km > 0)
   section("Warnings", shown.map(((what, km)) => ["  {what}: {number<Hundredths>(km)}"]))
 }
