@@ -13,6 +13,7 @@ import safari/service_due
 import safari/service_due/departure
 import safari/service_due/status
 import safari/service_due/vehicle { Job }
+import safari/service_due/warnings
 
 const schedule_json: [u8] = embed "schedule.json"
 const logbook_json: [u8] = embed "logbook.json"
@@ -27,7 +28,10 @@ fn main() {
     Console.print("{service.name} is due on {service.due_on else panic("each has a record")}")
   }
 
+  Console.print("{warnings.of_vehicle(cruiser).unexplained_km} km are unexplained")
+
   plan = departure.plan(cruiser, route)
+  Console.print("{plan.warnings}")
   done = plan.work.filter(work => work.task.is_mandatory).map(work => work.task.name)
   Console.print("{plan.verdict.name}: {done.join(", ")}")
 
@@ -54,6 +58,8 @@ diff - out <<'END'
 bush check is due on 2027-01-15
 minor is due on 2027-05-30
 major is due on 2027-01-20
+4560.00 km are unexplained
+Warnings { unexplained_km: 4560.00, trip_km_without_hours: 0.00, route_km_without_hours: 0.00 }
 work_needed: grease driveline, torque suspension, air filter, axle oil
 log on 2027-01-09: bush check, air filter, axle oil
 cleared
