@@ -257,6 +257,12 @@ spec fn does_the_required_work(job: Job, begun: Set<Text>, vehicle: Vehicle, rou
   }
 }
 
+// The hundredths of a km on legs with no hours, if that matters to any task.
+spec fn untimed_km(tasks: [Task], legs: [Leg]) -> Int {
+  if every task in tasks { task.limits.hours is none } { return 0 }
+  legs.sum(leg => if leg.trip.hours == 0 { leg.trip.km.units } else { 0 })
+}
+
 pub fn plan(vehicle: Vehicle, route: Route) -> Plan fails Problem {
   spec tasks = vehicle.schedule.tasks
 
@@ -339,6 +345,12 @@ pub fn plan(vehicle: Vehicle, route: Route) -> Plan fails Problem {
     does_the_required_work(job, begun, vehicle, route)
   }
 
+  // It has the vehicle's own warnings, whatever work it lists, and those of the route.
+  claim if succeeds {
+    Warnings { ..result.warnings, route_km_without_hours: 0 } == warnings.of_vehicle(vehicle)
+      and result.warnings.route_km_without_hours.units == untimed_km(tasks, route.legs)
+  }
+
   vehicle.check_not_past(route.departs)
   var work = List<Work>(), on_the_road = List<RoadJob>()
   for i, task in vehicle.schedule.tasks {
@@ -367,9 +379,24 @@ pub fn plan(vehicle: Vehicle, route: Route) -> Plan fails Problem {
 }
 
 fn warnings_for(vehicle: Vehicle, route: Route) -> Warnings {
+  spec tasks = vehicle.schedule.tasks
+
+  claim if fails {
+    any i in 0..tasks.size { not has_room_for(tasks[i], vehicle.progress[i], route.legs) }
+  }
+
+  claim if succeeds {
+    Warnings { ..result, route_km_without_hours: 0 } == warnings.of_vehicle(vehicle)
+      and result.route_km_without_hours.units == untimed_km(tasks, route.legs)
+  }
+
   var km: Distance = 0
   if vehicle.schedule.tasks.any(task => task.limits.hours is not none) {
-    for leg in route.legs {
+    for at, leg in route.legs {
+      invariant km.units == untimed_km(tasks, route.legs[..at])
+      invariant km.units <= km_on(tasks[0], route.legs[..at])
+
+      proof wear_rises(tasks[0], route.legs, at + 1, route.legs.size)
       km = Hundredths.checked_add(km, leg.trip.km_without_hours()) else fail Problem.too_large
     }
   }

@@ -154,6 +154,22 @@ pub fn Vehicle.record(edit self, entry: Entry) fails Problem {
     }
   }
 
+  // Each task that has a record is told of just the km that no trip explains, and just those of a
+  // trip with no hours, whatever the terrain.
+  claim if succeeds and entry is not :job(_) {
+    every i in 0..@progress.size {
+      if @progress[i] is some(now) and (old @progress)[i] is some(was) {
+        unexplained = now.wear.unexplained_km.units - was.wear.unexplained_km.units
+        untimed = now.wear.km_without_hours.units - was.wear.km_without_hours.units
+        if entry is :trip(trip) {
+          unexplained == 0 and untimed == if trip.hours == 0 { trip.km.units } else { 0 }
+        } else {
+          unexplained == km_added(before, entry) and untimed == 0
+        }
+      }
+    }
+  }
+
   // A task wears out on the date of the first entry that takes it to a limit.
   claim if succeeds and entry is not :job(_) {
     every i, task in @schedule.tasks {
