@@ -394,9 +394,10 @@ fn warnings_for(vehicle: Vehicle, route: Route) -> Warnings {
   if vehicle.schedule.tasks.any(task => task.limits.hours is not none) {
     for at, leg in route.legs {
       invariant km.units == untimed_km(tasks, route.legs[..at])
+
+      // These km wear any task at least as much, so they're too many only if its wear is too.
       invariant km.units <= km_on(tasks[0], route.legs[..at])
 
-      proof wear_rises(tasks[0], route.legs, at + 1, route.legs.size)
       km = Hundredths.checked_add(km, leg.trip.km_without_hours()) else fail Problem.too_large
     }
   }

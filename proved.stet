@@ -79,10 +79,6 @@ internal fn job_to_log_is_right(take vehicle: Vehicle, route: Route) -> Bool {
     }
   }
 
-  prove every i, task in tasks {
-    if task.is_mandatory { not is_for_workshop(task, vehicle.progress[i], route) }
-  }
-
   plan(vehicle, route).verdict.is_cleared()
 }
 

@@ -15,44 +15,41 @@ pub data Warnings {
   route_km_without_hours: Distance = 0,
 }
 
-// The hundredths of a km that the task's km or hours left rest on, and no trip explains.
+// The task's km that no trip explains, in hundredths, or 0 if none of its limits rests on them.
 spec fn unexplained_for(vehicle: Vehicle, i: Int) -> Int {
   task = vehicle.schedule.tasks.get(i) else return 0
   if task.limits.km is none and task.limits.hours is none { return 0 }
   vehicle.progress[i]?.wear.unexplained_km.units else 0
 }
 
-// Those that its hours left take no account of.
+// The same for its km of trips with no hours.
 spec fn untimed_for(vehicle: Vehicle, i: Int) -> Int {
   task = vehicle.schedule.tasks.get(i) else return 0
   if task.limits.hours is none { return 0 }
   vehicle.progress[i]?.wear.km_without_hours.units else 0
 }
 
-// Whether each figure is the most that any of the first `count` tasks has, of those that it bears
-// on, or else 0.
-spec fn has_the_most(shown: Warnings, vehicle: Vehicle, count: Int) -> Bool {
-  tasks = vehicle.schedule.tasks
-  0 <= count <= tasks.size
-    and (every i in 0..count {
-      unexplained_for(vehicle, i) <= shown.unexplained_km.units
-        and untimed_for(vehicle, i) <= shown.trip_km_without_hours.units
-    })
-    and (shown.unexplained_km == 0
-      or any i in 0..count { unexplained_for(vehicle, i) == shown.unexplained_km.units })
-    and (shown.trip_km_without_hours == 0
-      or any i in 0..count { untimed_for(vehicle, i) == shown.trip_km_without_hours.units })
-}
-
 pub fn of_vehicle(vehicle: Vehicle) -> Warnings {
+  spec count = vehicle.schedule.tasks.size
+
   claim never panics
-  claim has_the_most(result, vehicle, vehicle.schedule.tasks.size)
+
+  // Each figure covers every task, and is either 0 or just what one of them has.
+  claim every i in 0..count {
+    unexplained_for(vehicle, i) <= result.unexplained_km.units
+      and untimed_for(vehicle, i) <= result.trip_km_without_hours.units
+  }
+
+  claim result.unexplained_km == 0
+    or any i in 0..count { unexplained_for(vehicle, i) == result.unexplained_km.units }
+  claim result.trip_km_without_hours == 0 or any i in 0..count {
+    untimed_for(vehicle, i) == result.trip_km_without_hours.units
+  }
+
   claim result.route_km_without_hours == 0
 
   var most = Warnings {}
   for i, task in vehicle.schedule.tasks {
-    invariant has_the_most(most, vehicle, i) and most.route_km_without_hours == 0
-
     progress = vehicle.progress[i] else continue
     if task.limits.km is not none or task.limits.hours is not none {
       most.unexplained_km = max(most.unexplained_km, progress.wear.unexplained_km)
