@@ -94,4 +94,6 @@ None.
   spare's count is a whole number from 1 to 1,000.
 - An entry or a route is refused if it would take a task's wear past what can be counted, which is
   about 900 trillion km or hours. For this, a route's stops are ignored.
+- Km that no trip explains are warned of for the tasks that they count against, so a job above the
+  reading doesn't end the warning.
 - The km and hours that a report shows as left are on good road, and are negative past the limit.

@@ -77,6 +77,32 @@ A status exits with 0. Bad input gives 2, and lost output 3. The command writes 
 A plan ignores today's date. It answers for the dates in its route, which it prints, so an old route
 file can clear a vehicle that's overdue today.
 
+## Warnings
+
+When what a task has left rests on a guess, a status ends with this section, and a plan begins with
+it, whatever the verdict:
+
+    Warnings:
+      km that no trip explains, counted as good road: 50
+      km of trips with no engine hours: 3,000
+      km of this route with no engine hours: 1,200
+
+- The first is the most km that only a reading or an `old_reading` shows, of any one task with a
+  limit in km or hours, since it was last done. If they were rough or slow, the task has less left
+  than is shown. Log the missing trips above that entry.
+- The second is the most km of trips with exactly 0 hours, of any one task with a limit in hours,
+  since it was last done. They used none of its hours, so fill in the hours.
+- The third is the km of all the legs with exactly 0 hours. It's only in a plan, and only if some
+  task has a limit in hours.
+
+For the first two, optional tasks count and tasks with no record don't, and a plan has the same
+figures as a status, whatever work it lists. These km ignore terrain. A line whose figure is 0 is
+left out, and so is a section with no lines. A warning never changes a verdict or an exit code.
+
+No warning doesn't mean that the logbook is right. Too few hours go unseen, such as 1 for a trip of
+3,000 km. So does a trip that's logged below the reading that covers it, which hides as many
+unlogged km at the next reading, even after a job.
+
 ## The files
 
 They're JSON, and examples/ has one of each. A field that isn't known is refused.
@@ -123,16 +149,21 @@ Then:
     import safari/service_due
     import safari/service_due/departure
     import safari/service_due/status
+    import safari/service_due/warnings
 
     schedule = service_due.read_schedule(schedule_json)                // or Schedule.new(services)
     vehicle = service_due.read_logbook(logbook_json).replay(schedule)  // or Vehicle.new and record
     services = status.of_services(vehicle, today)
+    guesses = warnings.of_vehicle(vehicle)
     plan = departure.plan(vehicle, service_due.read_route(route_json))
 
 A plan has its `verdict`, the `work` before departure, the jobs `on_the_road` and their `spares()`.
 Its `job_to_log` is a `Job` to pass to `vehicle.record(:job(job))`, or none unless the verdict is
 `work_needed`. `plan.verdict.is_cleared()` is true for both verdicts that let the vehicle leave.
 Each of a route's legs is a `Leg { trip, stop }`. test/library.sh has a whole program.
+
+`warnings.of_vehicle` and a plan's `warnings` give the three figures, as `unexplained_km`,
+`trip_km_without_hours` and `route_km_without_hours`. The last is 0 except in a plan.
 
 ## What's proved, and what's tested
 
@@ -185,6 +216,9 @@ at its word, so a wrong date or a missing trip can still clear a vehicle that sh
 - **The job to log.** A plan has one if and only if its verdict is `work_needed`. It's dated the day
   of departure, and is accepted as the next entry. It resets every required task, whatever its
   `since`, leaves every other task as it was, and clears the vehicle.
+- **Warnings.** Each task with a record keeps count of just the km that no trip explains, and just
+  those of trips with 0 hours, since it was last done. The first two figures are the most of those
+  among the tasks described above, and a plan has the same two. Its third is exactly as described.
 - **Answers.** Any day from the last entry on gets a status, and any route that leaves on such a day
   gets a plan. Checking a schedule, replaying, status and plan never panic.
 
@@ -199,12 +233,13 @@ chosen to be 0 if and only if the verdict is one of the two that clear. These ar
 - the order of the jobs at one stop, and of the spares
 - which services the job to log names in place of their tasks, and that its names come once each, in
   the schedule's order
-- the printed reports, that the job to log reads back as it's printed, and which reason a refusal
-  gives
+- the printed reports, including their warnings and the names that tell legs apart
+- that the job to log reads back as it's printed, and which reason a refusal gives
 
 These are checked at run time, as each value is made or read: the ranges of numbers, that a name
 isn't blank and has no control characters, and that a route has legs, in order of date.
 
 A claim can share the code's mistakes, so model.tests also compares statuses and plans with a
 separate model that rereads the whole logbook, and tries every choice of stops. A logbook of 220,000
-entries with 200 tasks takes about half a second, and so does a plan with 1,200,000 jobs on the road.
+entries with 200 tasks takes about half a second, and a plan with 1,200,000 jobs on the road takes
+under a second.

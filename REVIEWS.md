@@ -97,3 +97,8 @@ accepted. In each, `check` is a service with one task.
     trip, and a `major` that doesn't include it. A 500 km route is `NOT CLEARED`. Make `major`
     include `check`, and the same logbook and route are `CLEARED`. Moving a task into `major`
     with no `since` does the same.
+
+## What the owner decided
+
+The reports now point out 1, 5, 7 and the 0 hours in 9, as README.md describes. The other gaps stay
+as they are, and the job to log in 6 stays `["check", "winch"]`.
