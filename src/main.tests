@@ -6,14 +6,14 @@ const schedule_json: [u8] = embed "../examples/schedule.json"
 const logbook_json: [u8] = embed "../examples/logbook.json"
 const route_json: [u8] = embed "../examples/route.json"
 
+// Plays the scene on a machine that has the command and these files.
+pub fn with_files(files: [(Str, [u8])], scene: fn(), time_zone: Str = "UTC") {
+  scenarios.run(main, autostart: false, settings: ["TZ={time_zone}"], files: files, scene: scene)
+}
+
 fn with_examples(scene: fn(), time_zone: Str = "UTC") {
-  scenarios.run(
-    main,
-    autostart: false,
-    settings: ["TZ={time_zone}"],
-    files: [("schedule", schedule_json), ("logbook", logbook_json), ("route", route_json)],
-    scene,
-  )
+  files = [("schedule", schedule_json), ("logbook", logbook_json), ("route", route_json)]
+  with_files(files, scene, time_zone)
 }
 
 fn refusal(message: Str) -> CommandResult {
@@ -178,37 +178,6 @@ test "a task that was added after a service's last job has to be done" with scen
   })
 }
 
-test "a job does a task by its service from its since on, and by name on any day" with scenarios {
-  services = minor_and_major(
-    `{"name": "engine oil"}, {"name": "fan belt", "since": "2026-12-01"},`
-      + `{"name": "fuel filter", "since": "2026-12-02"}`,
-    `{"name": "brake fluid"}, {"name": "wheel bearings", "since": "2027-01-07"},`
-      + `{"name": "winch", "since": "2027-01-07"}`,
-  )
-
-  jobs = `{"type": "job", "date": "2026-06-15", "done": ["winch"]},`
-    + `{"type": "job", "date": "2026-11-01", "done": ["wheel bearings"]},`
-    + `{"type": "job", "date": "2026-12-01", "done": ["major"], "left_undone": ["winch"]}`
-  expected = """
-    T 412 DKS on 2027-01-07, with 1,000 km in all
-
-                      standing   due on      last done   km left  hours left  days left
-    minor             NO RECORD  -
-      engine oil      ok         2027-05-30  2026-12-01        -           -        143
-      fan belt        ok         2027-05-30  2026-12-01        -           -        143
-      fuel filter     NO RECORD  -           -                 -           -          -
-    major             ok         2027-06-15
-      brake fluid     ok         2027-12-01  2026-12-01        -           -        328
-      wheel bearings  ok         2027-11-01  2026-11-01        -           -        298
-      winch           ok         2027-06-15  2026-06-15        -           -        159
-
-    """
-
-  with_examples(() => {
-    expect run_with(services, jobs, status_command) == CommandResult { stdout: expected }
-  })
-}
-
 const engine = `{"name": "engine", "every": {"hours": 250},`
   + `"tasks": [{"name": "engine oil", "wear": {"dust": 2}}]}`
 
@@ -238,59 +207,6 @@ test "km that no trip explains use up engine hours" with scenarios {
     // 4,000 km are 160 hours, which leaves just the 90 that the route needs.
     expect run_with(engine, oil_change + reading.replace("41000", "5000"), plan_command)
       == CommandResult { stdout: heading + "CLEARED\n" + unexplained("4,000") }
-  })
-}
-
-test "those hours aren't rounded, and set the due date, across a new odometer" with scenarios {
-  entries = oil_change
-    + `{"type": "trip", "date": "2026-03-01", "km": 1000, "hours": 25, "dusty": true},`
-    + `{"type": "reading", "date": "2026-06-01", "odometer": 4500},`
-    + `{"type": "odometer_replaced", "date": "2026-09-01", "old_reading": 7000, "new_reading": 0},`
-    + `{"type": "reading", "date": "2027-01-05", "odometer": 0.01}`
-  expected = """
-    T 412 DKS on 2027-01-07, with 7,000.01 km in all
-
-                  standing  due on      last done   km left  hours left  days left
-    engine        OVERDUE   2026-09-01
-      engine oil  OVERDUE   2026-09-01  2026-01-10        -     -0.0004          -
-
-    Warnings:
-      km that no trip explains, counted as good road: 5,000.01
-
-    """
-
-  with_examples(() => {
-    expect run_with(engine, entries, status_command) == CommandResult { stdout: expected }
-  })
-}
-
-test "an optional task with no record doesn't hide an overdue service" with scenarios {
-  services = `{"name": "minor", "every": {"days": 180}, "tasks": [`
-    + `{"name": "brake fluid"}, {"name": "roof seals", "mandatory": false}]},`
-    + `{"name": "body", "every": {"days": 365}, "tasks": [{"name": "door hinges"},`
-    + `{"name": "canvas", "every": {"days": 90}, "mandatory": false},`
-    + `{"name": "seats", "mandatory": false}]},`
-    + `{"name": "extras", "every": {"days": 365}, "tasks": [`
-    + `{"name": "fridge", "mandatory": false}]}`
-  job = `{"type": "job", "date": "2026-01-10", "done": ["brake fluid", "door hinges", "canvas"]}`
-  expected = """
-    T 412 DKS on 2027-01-07, with 1,000 km in all
-
-                             standing   due on      last done   km left  hours left  days left
-    minor                    OVERDUE    2026-07-09
-      brake fluid            OVERDUE    2026-07-09  2026-01-10        -           -       -182
-      roof seals (optional)  NO RECORD  -           -                 -           -          -
-    body                     OVERDUE    2026-04-10
-      door hinges            ok         2027-01-10  2026-01-10        -           -          3
-      canvas (optional)      OVERDUE    2026-04-10  2026-01-10        -           -       -272
-      seats (optional)       NO RECORD  -           -                 -           -          -
-    extras                   NO RECORD  -
-      fridge (optional)      NO RECORD  -           -                 -           -          -
-
-    """
-
-  with_examples(() => {
-    expect run_with(services, job, status_command) == CommandResult { stdout: expected }
   })
 }
 

@@ -1,0 +1,24 @@
+// What the tests of the reports share. A schedule is given as a whole file, and each task, entry or
+// leg as a whole JSON object. None is written from the library's types, since a field that was
+// misnamed there would still read back.
+
+import json
+import server/scenarios { CommandResult, run_command }
+import ./main { with_files }
+
+pub fn run_status(schedule: Str, entries: [Text], on: Str) -> CommandResult {
+  logbook = logbook_of(entries)
+  files = [("schedule", schedule.bytes), ("logbook", logbook.bytes)]
+  run_once("status schedule logbook --on {on}", files)
+}
+
+fn run_once(command: Str, files: [(Str, [u8])]) -> CommandResult {
+  var result = CommandResult {}
+  with_files(files, () => result = run_command(command))
+  result
+}
+
+fn logbook_of(entries: [Text]) -> Text {
+  heading = json.object().text("vehicle", "T 412 DKS").int("odometer", 1000)
+  heading.raw_list("entries", entries).finish()
+}
