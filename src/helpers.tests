@@ -12,6 +12,24 @@ pub fn run_status(schedule: Str, entries: [Text], on: Str) -> CommandResult {
   run_once("status schedule logbook --on {on}", files)
 }
 
+pub fn run_plan(
+  schedule: Str,
+  entries: [Text],
+  legs: [Text],
+  departs: Str = "2027-07-05",
+) -> CommandResult {
+  logbook = logbook_of(entries)
+  route = json.object().text("departs", departs).raw_list("legs", legs).finish()
+  files = [("schedule", schedule.bytes), ("logbook", logbook.bytes), ("route", route.bytes)]
+  run_once("plan schedule logbook route", files)
+}
+
+// A schedule whose only service is called "check", and has these limits and tasks.
+pub fn check_schedule(limits: Str, tasks: [Text]) -> Text {
+  check = json.object().text("name", "check").raw("every", limits).raw_list("tasks", tasks)
+  json.object().raw_list("services", [check.finish()]).finish()
+}
+
 fn run_once(command: Str, files: [(Str, [u8])]) -> CommandResult {
   var result = CommandResult {}
   with_files(files, () => result = run_command(command))
