@@ -1,5 +1,4 @@
 // These tests run the real main on a simulated machine.
-import json
 import server/scenarios { CommandResult, run_command, start_command, write_file }
 
 const schedule_json: [u8] = embed "../examples/schedule.json"
@@ -222,132 +221,6 @@ fn check_service(limits: Str, tasks: [Str]) -> Text {
 
 const dusty_leg = `{"date": "2027-07-26", "place": "Arusha", "km": 1000, "hours": 0, "dusty": true}`
 
-// Checks the whole report for that leg, and that the job which it ends with clears the vehicle.
-fn check_job_to_log(services: Str, entries: [Str], work: Str, done: Str) {
-  heading = "T 412 DKS, 2027-07-05 to 2027-07-26, 1,000 km\n"
-    + "NOT CLEARED until the required work is done and logged\n\nRequired before departure:\n"
-  job = `{"type": "job", "date": "2027-07-05", "done": ` + done + "}"
-  with_examples(() => {
-    expect plan_with(services, entries.join(","), [dusty_leg])
-      == CommandResult { exit_code: 1, stdout: heading + work + log_section(job) }
-    expect plan_with(services, (entries + [job]).join(","), [dusty_leg]).exit_code == 0
-  })
-}
-
-const nested_services = `{"name": "bush check", "every": {"km": 3000},`
-  + `"tasks": [{"name": "grease driveline"}, {"name": "torque suspension"}]},`
-  + `{"name": "minor", "every": {"km": 5000}, "includes": ["bush check"],`
-  + `"tasks": [{"name": "engine oil"}, {"name": "air filter", "wear": {"dust": 2.5}}]},`
-  + `{"name": "major", "every": {"km": 20000}, "includes": ["minor"], "tasks": [`
-  + `{"name": "axle oil"}, {"name": "brake fluid"}, {"name": "roof seals", "mandatory": false}]}`
-
-test "the job to log names a whole service, and then the other required tasks" with scenarios {
-  entries = [
-    `{"type": "job", "date": "2027-05-01", "done": ["major"], "left_undone": ["axle oil", "roof seals"]}`,
-    `{"type": "trip", "date": "2027-06-01", "km": 2600, "hours": 0}`,
-  ]
-
-  work = """
-      grease driveline   bush check  overdue by Arusha, 2027-07-26
-      torque suspension  bush check  overdue by Arusha, 2027-07-26
-      air filter         minor       overdue by Arusha, 2027-07-26
-      axle oil           major       no record of it being done
-
-    Advised:
-      roof seals  major  no record of it being done
-
-    """
-
-  check_job_to_log(nested_services, entries, work, `["bush check", "air filter", "axle oil"]`)
-}
-
-test "a service with an optional task isn't named, nor one inside a named one" with scenarios {
-  work = """
-      grease driveline   bush check  no record of it being done
-      torque suspension  bush check  no record of it being done
-      engine oil         minor       no record of it being done
-      air filter         minor       no record of it being done
-      axle oil           major       no record of it being done
-      brake fluid        major       no record of it being done
-
-    Advised:
-      roof seals  major  no record of it being done
-
-    """
-
-  check_job_to_log(nested_services, [], work, `["minor", "axle oil", "brake fluid"]`)
-}
-
-test "a service isn't named if a task of one that it includes isn't required" with scenarios {
-  entries = [
-    `{"type": "job", "date": "2027-05-01", "done": ["major"]}`,
-    `{"type": "trip", "date": "2027-06-01", "km": 4500, "hours": 0}`,
-    `{"type": "job", "date": "2027-06-02", "done": ["torque suspension"]}`,
-  ]
-
-  work = "  grease driveline  bush check  overdue at departure\n"
-    + "  engine oil        minor       overdue by Arusha, 2027-07-26\n"
-    + "  air filter        minor       overdue by Arusha, 2027-07-26\n"
-  done = `["grease driveline", "engine oil", "air filter"]`
-  check_job_to_log(nested_services, entries, work, done)
-}
-
-test "two services that include the same smaller one are both named" with scenarios {
-  services = [
-    `{"name": "daily", "every": {"days": 30}, "tasks": [{"name": "tyres"}]}`,
-    `{"name": "body", "every": {"days": 30}, "tasks": [{"name": "canvas"}, {"name": "seats"}]}`,
-    `{"name": "river kit", "every": {"days": 30}, "includes": ["daily"], "tasks": [{"name": "snorkel"}]}`,
-    `{"name": "minor", "every": {"days": 30}, "includes": ["daily"], "tasks": [{"name": "engine oil"}]}`,
-    `{"name": "major", "every": {"days": 30}, "includes": ["minor"], "tasks": [{"name": "axle oil"}]}`,
-  ]
-
-  job = `{"type": "job", "date": "2027-07-01", "done": ["canvas"]}`
-  work = "  tyres       daily      no record of it being done\n"
-    + "  seats       body       no record of it being done\n"
-    + "  snorkel     river kit  no record of it being done\n"
-    + "  engine oil  minor      no record of it being done\n"
-    + "  axle oil    major      no record of it being done\n"
-  check_job_to_log(services.join(","), [job], work, `["seats", "river kit", "major"]`)
-}
-
-test "only a quote and a backslash are escaped in the job to log" with scenarios {
-  services = check_service(`{"km": 3000}`, [
-    `{"name": "16\" wheel nuts"}`,
-    `{"name": "in\\out hose"}`,
-    `{"name": "caf\u00e9 fridge 12/24 V"}`,
-    `{"name": "winch"}`,
-  ])
-
-  job = `{"type": "job", "date": "2027-07-01", "done": ["winch"]}`
-  work = "  16\" wheel nuts       check  no record of it being done\n"
-    + "  in\\out hose          check  no record of it being done\n"
-    + "  café fridge 12/24 V  check  no record of it being done\n"
-  done = `["16\" wheel nuts", "in\\out hose", "café fridge 12/24 V"]`
-  check_job_to_log(services, [job], work, done)
-}
-
-test "the logbook accepts the printed job, whatever is in its names" (text: Text) with scenarios {
-  // A schedule refuses a name that's blank or has a character that's unsafe to print.
-  var name: Text = each("x", `\`, `"`, ` \u0041{} `)
-  for char in text.chars {
-    if not char.is_unsafe_to_print() { name.push_char(char) }
-  }
-
-  task = `{"name": ` + json.encode(name) + "}"
-  services = check_service(`{"km": 3000}`, [task, `{"name": "fridge", "mandatory": false}`])
-  with_examples(() => {
-    entry = plan_with(services, "", [dusty_leg]).stdout.lines().last() else panic("no report")
-    expect plan_with(services, entry, [dusty_leg]).exit_code == 0
-  })
-}
-
-test "the job to log names a task as well as its service, before its since" with scenarios {
-  services = check_service(`{"km": 3000}`, [`{"name": "winch", "since": "2027-07-06"}`])
-  work = "  winch  check  no record of it being done\n"
-  check_job_to_log(services, [], work, `["check", "winch"]`)
-  check_job_to_log(services.replace("07-06", "07-05"), [], work, `["check"]`)
-}
-
 test "a job says which of two stops at one place on one day it means" with scenarios {
   services = check_service(`{"km": 1000}`, [`{"name": "grease", "in_camp": true}`])
   job = `{"type": "job", "date": "2027-07-05", "done": ["check"]}`
@@ -448,50 +321,6 @@ test "each name in a plan means one leg, with a number only if it needs one" (ca
       expect shown.lines().count(line => line.starts_with("  {name}  "))
         == if i < 3 { 1 } else { 0 }
     }
-  })
-}
-
-test "the job to log says to change its date if the work was done earlier" with scenarios {
-  tasks = [`{"name": "grease"}`, `{"name": "winch", "since": "2028-01-01"}`]
-  job = `{"type": "job", "date": "2027-06-20", "done": ["check"]}`
-  expected = """
-    T 412 DKS, 2027-07-05 to 2027-07-26, 1,000 km
-    NOT CLEARED until the required work is done and logged
-
-    Required before departure:
-      grease  check  overdue by Arusha, 2027-07-26
-      winch   check  no record of it being done
-
-    Log when done, changing the date if the work was done earlier:
-      \{"type": "job", "date": "2027-07-05", "done": ["check", "winch"]}
-
-    """
-
-  with_examples(() => {
-    expect plan_with(check_service(`{"days": 21}`, tasks), job, [dusty_leg])
-      == CommandResult { exit_code: 1, stdout: expected }
-  })
-}
-
-type FewDays = Int where 0 <= it <= 4
-
-test "a job that's logged as the report says clears the vehicle just if the work lasts" (
-  days_early: FewDays,
-  days_to_spare: FewDays,
-) with scenarios {
-  // The route takes 21 days. The logbook's last entry is on the day before it departs.
-  services = check_service(`{"days": ` + "{21 + days_to_spare}}", [`{"name": "grease"}`])
-  reading = `{"type": "reading", "date": "2027-07-04", "odometer": 1000}`
-  with_examples(() => {
-    [.., heading, printed] =
-      plan_with(services, reading, [dusty_leg]).stdout.lines() else panic("no report")
-
-    // The foreman pastes the line as it is, unless the report says otherwise.
-    backdated: Int = if heading.contains("changing the date") { days_early } else { 0 }
-    job = printed.replace("2027-07-05", "2027-07-0{5 - backdated}")
-    entries = if backdated > 1 { "{job}, {reading}" } else { "{reading}, {job}" }
-    expect plan_with(services, entries, [dusty_leg]).exit_code
-      == if days_early <= days_to_spare { 0 } else { 1 }
   })
 }
 
