@@ -36,7 +36,7 @@ fn run_once(command: Str, files: [(Str, [u8])]) -> CommandResult {
   result
 }
 
+// A JSON writer would respace the entries, and a job to log has to go in just as it was printed.
 fn logbook_of(entries: [Text]) -> Text {
-  heading = json.object().text("vehicle", "T 412 DKS").int("odometer", 1000)
-  heading.raw_list("entries", entries).finish()
+  `{"vehicle": "T 412 DKS", "odometer": 1000, "entries": [` + entries.join(", ") + "]}"
 }

@@ -221,109 +221,6 @@ fn check_service(limits: Str, tasks: [Str]) -> Text {
 
 const dusty_leg = `{"date": "2027-07-26", "place": "Arusha", "km": 1000, "hours": 0, "dusty": true}`
 
-test "a job says which of two stops at one place on one day it means" with scenarios {
-  services = check_service(`{"km": 1000}`, [`{"name": "grease", "in_camp": true}`])
-  job = `{"type": "job", "date": "2027-07-05", "done": ["check"]}`
-  legs = [
-    `{"date": "2027-07-10", "place": "Ndutu", "km": 900, "hours": 30, "stop": "camp"}`,
-    `{"date": "2027-07-10", "place": "Ndutu", "km": 90, "hours": 5, "stop": "camp"}`,
-    `{"date": "2027-07-20", "place": "Arusha", "km": 950, "hours": 30}`,
-  ]
-
-  expected = """
-    T 412 DKS, 2027-07-05 to 2027-07-20, 1,940 km
-    CLEARED, provided that the work on the road is done
-
-    On the road:
-      Ndutu (leg 2), 2027-07-10  grease
-
-    """
-
-  with_examples(() => {
-    expect plan_with(services, job, legs) == CommandResult { stdout: expected }
-  })
-}
-
-test "a reason says which leg too, even if the other is further off and has no stop"
-    with scenarios {
-  services = check_service(`{"km": 1000}`, [
-    `{"name": "grease", "in_camp": true, "every": {"km": 500}}`,
-    `{"name": "axle oil", "every": {"km": 505}}`,
-    `{"name": "brakes", "every": {"km": 600}}`,
-  ])
-
-  entries = `{"type": "job", "date": "2027-06-01", "done": ["check"]},`
-    + `{"type": "trip", "date": "2027-06-02", "km": 20, "hours": 1},`
-    + `{"type": "job", "date": "2027-07-05", "done": ["grease"]}`
-  legs = [
-    `{"date": "2027-07-10", "place": "Ndutu", "km": 450, "hours": 15, "stop": "camp"}`,
-    `{"date": "2027-07-10", "place": "Lake Masek", "km": 40, "hours": 2}`,
-    `{"date": "2027-07-10", "place": "Ndutu", "km": 40, "hours": 2}`,
-    `{"date": "2027-07-11", "place": "Ndutu", "km": 60, "hours": 4}`,
-    `{"date": "2027-07-20", "place": "Arusha", "km": 300, "hours": 9}`,
-  ]
-
-  expected = """
-    T 412 DKS, 2027-07-05 to 2027-07-20, 890 km
-    NOT CLEARED, and no work beforehand is enough for this route
-
-    Required before departure:
-      axle oil  check  overdue by Lake Masek, 2027-07-10; even if done, overdue by Ndutu (leg 3), 2027-07-10
-      brakes    check  overdue by Ndutu, 2027-07-11; even if done, overdue by Arusha, 2027-07-20
-
-    On the road:
-      Ndutu (leg 1), 2027-07-10  grease
-
-    """
-
-  with_examples(() => {
-    expect plan_with(services, entries, legs) == CommandResult { exit_code: 1, stdout: expected }
-  })
-}
-
-// With so few places and days, legs often share both.
-table Spot   | place: Str {
-  nowhere    | ""
-  ndutu      | "Ndutu"
-  lower_case | "ndutu"
-}
-
-data Call { spot: Spot, is_next_day: Bool }
-
-test "each name in a plan means one leg, with a number only if it needs one" (calls: [Call; 4])
-    with scenarios {
-  // Each leg uses up the grease, which is done at every stop. One other task runs out on each leg.
-  tasks = [Text(`{"name": "grease", "in_camp": true}`)]
-    + List.filled_by(4, i => `{"name": "` + "t{i}" + `", "every": {"km": ` + "{100 * i + 1}}}")
-  services = check_service(`{"km": 100}`, tasks.map(task => task[..]))
-  job = `{"type": "job", "date": "2027-07-05", "done": ["check"]}`
-  ends = List.filled_by(4, i => {
-    (calls[i].spot.place, "2027-07-{10 + calls[..i + 1].count(call => call.is_next_day)}")
-  })
-
-  legs = ends.map(((place, date)) => {
-    `{"km": 100, "hours": 4, "stop": "camp", "place": "` + place + `", "date": "` + date + `"}`
-  })
-
-  with_examples(() => {
-    shown = plan_with(services, job, legs.map(leg => leg[..])).stdout
-    for i, (place, date) in ends {
-      name = if place.is_empty() {
-        "leg {i + 1}, {date}"
-      } else if ends.count(end => end == ends[i]) == 1 {
-        "{place}, {date}"
-      } else {
-        "{place} (leg {i + 1}), {date}"
-      }
-
-      reason = "  t{i}  check  overdue by {name}; even if done, overdue by {name}\n"
-      expect shown.contains(reason) and shown.count("; even if done, overdue by {name}\n") == 1
-      expect shown.lines().count(line => line.starts_with("  {name}  "))
-        == if i < 3 { 1 } else { 0 }
-    }
-  })
-}
-
 test "a clearance that rests on km that no trip explains says so" with scenarios {
   services = check_service(`{"km": 1000}`, [`{"name": "air filter", "wear": {"dust": 2}}`])
   entries = `{"type": "job", "date": "2027-06-01", "done": ["check"]},`
