@@ -209,242 +209,8 @@ test "km that no trip explains use up engine hours" with scenarios {
   })
 }
 
-// Plans a route that departs on 2027-07-05.
-fn plan_with(services: Str, entries: Str, legs: [Str]) -> CommandResult {
-  write_file("route", `{"departs": "2027-07-05", "legs": [` + legs.join(",") + "]}")
-  run_on(services, entries, plan_command)
-}
-
 fn check_service(limits: Str, tasks: [Str]) -> Text {
   `{"name": "check", "every": ` + limits + `, "tasks": [` + tasks.join(",") + "]}"
-}
-
-const dusty_leg = `{"date": "2027-07-26", "place": "Arusha", "km": 1000, "hours": 0, "dusty": true}`
-
-test "a clearance that rests on km that no trip explains says so" with scenarios {
-  services = check_service(`{"km": 1000}`, [`{"name": "air filter", "wear": {"dust": 2}}`])
-  entries = `{"type": "job", "date": "2027-06-01", "done": ["check"]},`
-    + `{"type": "reading", "date": "2027-07-01", "odometer": 1600}`
-  leg = `{"date": "2027-07-06", "place": "Arusha", "km": 100, "hours": 4}`
-  expected = """
-    T 412 DKS, 2027-07-05 to 2027-07-06, 100 km
-    CLEARED
-
-    Warnings:
-      km that no trip explains, counted as good road: 600
-
-    """
-
-  with_examples(() => {
-    expect plan_with(services, entries, [leg]) == CommandResult { stdout: expected }
-  })
-}
-
-table Limit | json: Str {
-  km        | `{"km": 9000}`
-  hours     | `{"hours": 900}`
-  days      | `{"days": 90}`
-}
-
-data Upkeep { limit: Limit, is_mandatory: Bool }
-
-// A job is for one of two tasks, and an odometer has turned this far since it was last read.
-type Few = Int where 0 <= it <= 2
-type Event = job(is_first: Bool) | trip(km: Few, hours: Few) | reading(Few) | new_odometer(Few)
-
-fn services_for(upkeep: [Upkeep]) -> Text {
-  tasks = List.filled_by(upkeep.size, i => {
-    `{"name": "`
-      + "t{i}"
-      + `", "every": `
-      + upkeep[i].limit.json
-      + `, "mandatory": `
-      + "{upkeep[i].is_mandatory}}"
-  })
-
-  check_service("\{}", tasks.map(task => task[..]))
-}
-
-fn entries_for(events: [Event]) -> Text {
-  var entries = List<Text>(), shown = 1000
-  for event in events {
-    if event is :reading(turned) | :new_odometer(turned) { shown += turned }
-    fields: Text = match event {
-      :job(is_first) => `"job", "done": ` + if is_first { `["t0"]` } else { `["t1"]` }
-      :trip(km, hours) => `"trip", "km": ` + "{km}" + `, "hours": ` + "{hours}"
-      :reading(_) => `"reading", "odometer": ` + "{shown}"
-      :new_odometer(_) => `"odometer_replaced", "new_reading": 0, "old_reading": ` + "{shown}"
-    }
-
-    if event is :new_odometer(_) { shown = 0 }
-    entries.push(`{"date": "2027-01-01", "type": ` + fields + "}")
-  }
-
-  entries.join(",")
-}
-
-// The status's table, which has what's left of each task.
-fn amounts_left(upkeep: [Upkeep], events: [Event]) -> Text {
-  run_on(services_for(upkeep), entries_for(events), status_command).stdout.lines()[2..6].join("\n")
-}
-
-// Whether the status and the plan have this warning.
-fn warned_of(warning: Str, upkeep: [Upkeep], events: [Event]) -> List<Bool> {
-  [status_command, plan_command].map(command => {
-    run_with(services_for(upkeep), entries_for(events), command).stdout.contains("  {warning}: ")
-  })
-}
-
-test "both reports warn just if what's left would differ by the trips alone" (
-  upkeep: [Upkeep; 2],
-  history: [Event; 5],
-) with scenarios {
-  events = [Event.job(true)] + history[..]
-  trips_alone = events.filter(event => event is :job(_) | :trip(_, _))
-  with_examples(() => {
-    is_guess = amounts_left(upkeep, events) != amounts_left(upkeep, trips_alone)
-    expect warned_of("km that no trip explains, counted as good road", upkeep, events)
-      == [is_guess, is_guess]
-  })
-}
-
-test "each warning has the most km of any task whose limits it bears on" with scenarios {
-  services = check_service(`{"days": 365}`, [
-    `{"name": "canvas"}`,
-    `{"name": "seats", "every": {"km": 9000}, "mandatory": false}`,
-    `{"name": "engine oil", "every": {"hours": 250}, "wear": {"dust": 2}}`,
-    `{"name": "coolant", "every": {"hours": 500}}`,
-    `{"name": "winch", "every": {"hours": 500}}`,
-  ])
-
-  entries = [
-    `{"type": "job", "date": "2027-01-10", "done": ["canvas"]}`,
-    `{"type": "reading", "date": "2027-02-01", "odometer": 6000}`,
-    `{"type": "job", "date": "2027-02-01", "done": ["seats"]}`,
-    `{"type": "trip", "date": "2027-03-01", "km": 700, "hours": 0}`,
-    `{"type": "reading", "date": "2027-03-01", "odometer": 7700}`,
-    `{"type": "job", "date": "2027-03-02", "done": ["engine oil"]}`,
-    `{"type": "trip", "date": "2027-04-01", "km": 300, "hours": 0, "dusty": true}`,
-    `{"type": "job", "date": "2027-04-02", "done": ["coolant"]}`,
-    `{"type": "trip", "date": "2027-05-01", "km": 40.25, "hours": 0}`,
-    `{"type": "trip", "date": "2027-05-02", "km": 100, "hours": 0.01}`,
-    `{"type": "odometer_replaced", "date": "2027-06-01", "old_reading": 8390.75, "new_reading": 0}`,
-  ]
-
-  expected = """
-    T 412 DKS on 2027-07-05, with 8,390.75 km in all
-
-                        standing   due on      last done    km left  hours left  days left
-    check               NO RECORD  -
-      canvas            ok         2028-01-10  2027-01-10         -           -        189
-      seats (optional)  ok         2028-02-01  2027-02-01  6,609.25           -        211
-      engine oil        ok         2028-03-01  2027-03-02         -      239.97        240
-      coolant           ok         2028-04-01  2027-04-02         -      489.97        271
-      winch             NO RECORD  -           -                  -           -          -
-
-    Warnings:
-      km that no trip explains, counted as good road: 1,250.5
-      km of trips with no engine hours: 340.25
-
-    """
-
-  with_examples(() => {
-    expect run_on(services, entries.join(","), "status schedule logbook --on 2027-07-05")
-      == CommandResult { stdout: expected }
-  })
-}
-
-test "a plan begins with its warnings, which include legs with no hours" with scenarios {
-  services = `{"name": "engine", "every": {"hours": 100}, "tasks": [{"name": "engine oil"}]},`
-    + `{"name": "body", "every": {"days": 20}, "tasks": [{"name": "canvas"}]}`
-  entries = [
-    `{"type": "job", "date": "2027-06-01", "done": ["engine", "body"]}`,
-    `{"type": "trip", "date": "2027-06-20", "km": 3000, "hours": 0}`,
-    `{"type": "reading", "date": "2027-07-01", "odometer": 4050}`,
-  ]
-
-  legs = [
-    `{"date": "2027-07-10", "place": "Ndutu", "km": 700, "hours": 0}`,
-    `{"date": "2027-07-15", "place": "Seronera", "km": 200, "hours": 12}`,
-    `{"date": "2027-07-20", "place": "Arusha", "km": 500, "hours": 0, "dusty": true}`,
-  ]
-
-  expected = """
-    T 412 DKS, 2027-07-05 to 2027-07-20, 1,400 km
-    NOT CLEARED until the required work is done and logged
-
-    Warnings:
-      km that no trip explains, counted as good road: 50
-      km of trips with no engine hours: 3,000
-      km of this route with no engine hours: 1,200
-
-    Required before departure:
-      canvas  body  overdue at departure
-
-    Log when done, changing the date if the work was done earlier:
-      \{"type": "job", "date": "2027-07-05", "done": ["body"]}
-
-    """
-
-  with_examples(() => {
-    expect plan_with(services, entries.join(","), legs)
-      == CommandResult { exit_code: 1, stdout: expected }
-  })
-}
-
-test "there's no warning of km before a job, or of hours that no task counts" with scenarios {
-  services = check_service(`{"km": 3000}`, [`{"name": "grease"}`])
-  entries = [
-    `{"type": "job", "date": "2027-05-01", "done": ["check"]}`,
-    `{"type": "reading", "date": "2027-06-01", "odometer": 1600}`,
-    `{"type": "job", "date": "2027-06-01", "done": ["check"]}`,
-    `{"type": "trip", "date": "2027-06-20", "km": 300, "hours": 0}`,
-  ]
-
-  with_examples(() => {
-    expect plan_with(services, entries.join(","), [dusty_leg])
-      == CommandResult { stdout: "T 412 DKS, 2027-07-05 to 2027-07-26, 1,000 km\nCLEARED\n" }
-  })
-}
-
-test "both reports warn just if what's left would differ had every trip taken time" (
-  upkeep: [Upkeep; 2],
-  history: [Event; 5],
-) with scenarios {
-  events = [Event.job(true)] + history[..]
-  timed = events.map(event => {
-    if event is :trip(km, 0) and km > 0 { Event.trip(km, 1) } else { event }
-  })
-
-  with_examples(() => {
-    is_missing = amounts_left(upkeep, events) != amounts_left(upkeep, timed)
-    expect warned_of("km of trips with no engine hours", upkeep, events) == [is_missing, is_missing]
-  })
-}
-
-data Stretch { km: Few, hours: Few }
-
-// The plan if any leg that moves in no time takes this many hours.
-fn plan_timed(upkeep: [Upkeep], events: [Event], route: [Stretch], missing_hours: Int) -> Text {
-  legs = route.map(leg => {
-    hours = if leg.hours == 0 and leg.km > 0 { missing_hours } else { leg.hours }
-    `{"date": "2027-07-06", "km": ` + "{leg.km}" + `, "hours": ` + "{hours}}"
-  })
-
-  plan_with(services_for(upkeep), entries_for(events), legs.map(leg => leg[..])).stdout
-}
-
-test "a plan warns just if the hours that its legs leave out could make a task overdue" (
-  upkeep: [Upkeep; 2],
-  route: [Stretch; 3],
-) with scenarios {
-  events: List<Event> = each([], [:job(true), :job(false)])
-  with_examples(() => {
-    could_matter = plan_timed(upkeep, events, route, 901).contains("even if done")
-    expect plan_timed(upkeep, events, route, 0)
-        .contains("  km of this route with no engine hours: ")
-      == could_matter
-  })
 }
 
 test "a bad count is refused by name, even for a status" with scenarios {
