@@ -30,6 +30,20 @@ pub fn check_schedule(limits: Str, tasks: [Text]) -> Text {
   json.object().raw_list("services", [check.finish()]).finish()
 }
 
+// What the command does with bad input.
+pub fn refusal(message: Str) -> CommandResult {
+  CommandResult { exit_code: 2, stderr: "service-due: {message}\n" }
+}
+
+pub fn log_section(job: Str) -> Text {
+  "\nLog when done, changing the date if the work was done earlier:\n  {job}\n"
+}
+
+// The warnings of a report whose only guess is these unexplained km.
+pub fn unexplained_section(km: Str) -> Text {
+  "\nWarnings:\n  km that no trip explains, counted as good road: {km}\n"
+}
+
 fn run_once(command: Str, files: [(Str, [u8])]) -> CommandResult {
   var result = CommandResult {}
   with_files(files, () => result = run_command(command))

@@ -2,8 +2,7 @@
 
 import json
 import server/scenarios { CommandResult }
-import ./helpers { check_schedule, run_plan }
-import ./main { log_section }
+import ./helpers { check_schedule, log_section, run_plan }
 
 with scenarios
 

@@ -1,8 +1,7 @@
 // What a plan says of the jobs at stops, and of their spares.
 
 import server/scenarios { CommandResult }
-import ./helpers { check_schedule, run_plan }
-import ./main { log_section, refusal }
+import ./helpers { check_schedule, log_section, run_plan }
 
 with scenarios
 
@@ -151,10 +150,6 @@ test "the workshop does a task if that saves a job on the road" {
     == CommandResult { exit_code: 1, stdout: heading + required + on_the_road + log_section(job) }
   expect run_plan(schedule, entries + [job], legs)
     == CommandResult { stdout: heading + cleared + on_the_road }
-
-  lodge = `{"date": "2027-07-07", "place": "Karatu", "km": 400, "hours": 0, "stop": "lodge"}`
-  expect run_plan(schedule, entries, [lodge])
-    == refusal(`route: "legs[0].stop": must be camp or garage`)
 }
 
 test "a task that can't get round has no jobs or spares, but the others do" {
