@@ -6,6 +6,17 @@ import json
 import server/scenarios { CommandResult, run_command }
 import ./main { with_files }
 
+// Four mandatory tasks that have only a limit in km.
+pub const minor_and_major = `
+  {"services": [
+    {"name": "minor", "every": {"km": 5000}, "tasks": [
+      {"name": "engine oil"},
+      {"name": "air filter"}]},
+    {"name": "major", "every": {"km": 20000}, "includes": ["minor"], "tasks": [
+      {"name": "axle oil"},
+      {"name": "brake fluid"}]}]}
+  `
+
 pub fn run_status(schedule: Str, entries: [Text], on: Str) -> CommandResult {
   logbook = logbook_of(entries)
   files = [("schedule", schedule.bytes), ("logbook", logbook.bytes)]

@@ -76,6 +76,42 @@ test "a reason says which leg too, even if the other is further off and has no s
   expect run_plan(schedule, entries, legs) == CommandResult { exit_code: 1, stdout: expected }
 }
 
+test "a leg with no place goes by its number, and places match exactly" {
+  schedule = check_schedule(`{"km": 100}`, [
+    `{"name": "grease", "in_camp": true}`,
+    `{"name": "engine oil", "every": {"km": 250, "hours": 100}}`,
+  ])
+
+  job = `{"type": "job", "date": "2027-07-05", "done": ["grease"]}`
+  legs: List<Text> = [
+    `{"date": "2027-07-06", "km": 100, "hours": 4, "stop": "camp"}`,
+    `{"date": "2027-07-06", "km": 100, "hours": 0, "stop": "camp"}`,
+    `{"date": "2027-07-06", "place": "Ndutu", "km": 100, "hours": 4, "stop": "camp"}`,
+    `{"date": "2027-07-06", "place": "ndutu", "km": 100, "hours": 4, "stop": "camp"}`,
+    `{"date": "2027-07-07", "place": "Arusha", "km": 100, "hours": 4}`,
+  ]
+
+  expected = """
+    T 412 DKS, 2027-07-05 to 2027-07-07, 500 km
+    NOT CLEARED, and no work beforehand is enough for this route
+
+    Warnings:
+      km of this route with no engine hours: 100
+
+    Required before departure:
+      engine oil  check  no record of it being done; even if done, overdue by Ndutu, 2027-07-06
+
+    On the road:
+      leg 1, 2027-07-06  grease
+      leg 2, 2027-07-06  grease
+      Ndutu, 2027-07-06  grease
+      ndutu, 2027-07-06  grease
+
+    """
+
+  expect run_plan(schedule, [job], legs) == CommandResult { exit_code: 1, stdout: expected }
+}
+
 test "each name in a plan means one leg, with a number only if it needs one" (calls: [Call; 4]) {
   // Each leg uses up the grease, which is done at every stop. One other task runs out on each leg.
   schedule = check_schedule(`{"km": 100}`, [
