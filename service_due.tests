@@ -77,6 +77,11 @@ test "a limit or a factor is accepted up to its largest, and no further" {
   expect schedule_with(task) fails json.Error { .. }
 }
 
+test "a service needs no limits if its tasks have their own" {
+  source = `{"services": [{"name": "minor", "tasks": [{"name": "oil", "every": {"km": 1}}]}]}`
+  expect read_schedule(source).tasks[0].limits == Limits { km: 1 }
+}
+
 test "a task's since is a date, or null for none" {
   expect schedule_with(task_with("since", `"2027-01-07"`)).tasks[0].since == day(7)
   expect schedule_with(task_with("since", "null")).tasks[0].since is none
