@@ -4,10 +4,9 @@ pub module
 
 part proved, road, road_lemmas
 
-import format
-import json { Json }
 import time { Date }
 import ./odometer { Distance }
+import ./route { has_room_for, hours_on, km_on }
 import ./spares { Spare }
 import ./status
 import ./task { Progress, Task, TooMuchWear, exceeds }
@@ -15,34 +14,10 @@ import ./vehicle { Entry, Job, Problem, Vehicle }
 import ./warnings { Warnings }
 import ./wear { Hundredths, Trip, Wear }
 
-pub type Stop = camp | garage
-
-// A planned trip, and any stop at its end where work can be done.
-pub data Leg { trip: Trip, stop: Stop? = none }
-
-// In a file, the stop is written among the trip's own fields.
-data WrittenLeg { trip: format.Flat<Trip>, stop: Stop? = none }
-
-pub Leg is StandIn {
-  fn stand_in(self) -> WrittenLeg { WrittenLeg { trip: format.Flat(@trip), stop: @stop } }
-
-  fn from_stand_in(take written: WrittenLeg) -> Leg? {
-    Leg { trip: written.trip.value, stop: written.stop }
-  }
-}
-
-// The last leg ends back at the workshop.
-pub data Route { departs: Date, legs: List<Leg> }
-  where not legs.is_empty(), "a route needs at least one leg",
-    is_in_order(departs, legs), "the legs have to be in order of date, from the departure on"
-
-pub Route is Json
-
-fn is_in_order(departs: Date, legs: [Leg]) -> Bool {
-  every i in 0..legs.size {
-    legs[i].trip.date >= if i == 0 { departs } else { legs[i - 1].trip.date }
-  }
-}
+// The library's users get these from here.
+pub type Route = route.Route
+pub type Leg = route.Leg
+pub type Stop = route.Stop
 
 // A leg is given by its index in the route.
 pub type Cause = no_record | overdue_already | overdue_on(leg: Size)
@@ -106,15 +81,6 @@ spec fn used_by(jobs: [RoadJob], name: Text) -> Int {
 
 spec fn count_in(spares: [Spare], name: Text) -> Int {
   spares.sum(spare => if spare.name == name { spare.count } else { 0 })
-}
-
-// The wear that these legs add to the task, in ten-thousandths.
-spec fn km_on(task: Task, legs: [Leg]) -> Int {
-  legs.sum(leg => task.factors.wear_from(leg.trip).km.units)
-}
-
-spec fn hours_on(task: Task, legs: [Leg]) -> Int {
-  legs.sum(leg => task.factors.wear_from(leg.trip).hours.units)
 }
 
 // Whether the task is overdue by the end of the leg that has this index, with no work at stops.
@@ -197,11 +163,6 @@ spec fn comes_home(task: Task, start: Progress, legs: [Leg]) -> Bool {
     start.wear.hours.units + legs.sum(each => 100 * each.trip.hours.units),
     time.days_between(start.done_on, last.trip.date),
   )
-}
-
-// Whether the task's wear can still be counted at the end of these legs.
-spec fn has_room_for(task: Task, progress: Progress?, legs: [Leg]) -> Bool {
-  (progress?.wear else Wear {}).has_room_for(km_on(task, legs), hours_on(task, legs))
 }
 
 // These two say what's listed for the first `count` of the vehicle's tasks.

@@ -64,14 +64,6 @@ spec fn last_job(jobs: [Int]) -> Int { jobs.last() else no_job }
 // The legs at whose ends a task is done, or else the first on which no stop can save it.
 type Course = jobs(legs: List<Size>) | overdue_on(leg: Size)
 
-fn Leg.can_do(self, task: Task) -> Bool {
-  match @stop {
-    none => false
-    some(:camp) => task.in_camp
-    some(:garage) => true
-  }
-}
-
 // The last stop so far that could have done a task, and how the task would stand if it had.
 data Fallback { leg: Size, progress: Progress }
 

@@ -49,6 +49,10 @@ fn main() {
   }
 
   for name, total in long_plan.spares() { Console.print("load {total} {name}") }
+
+  leg = departure.Leg { trip: circuit.legs[0].trip, stop: departure.Stop.camp }
+  short = departure.Route { departs: circuit.departs, legs: [leg] }
+  Console.print("to the first camp: {departure.plan(cruiser, short).verdict.name}")
 }
 END
 
@@ -69,4 +73,5 @@ torque suspension at Kogatende
 air filter at Kogatende
 load 2 grease cartridge
 load 1 filter element
+to the first camp: cleared
 END
