@@ -5,14 +5,13 @@ pub module
 part proved, road, road_lemmas
 
 import time { Date }
-import ./odometer { Distance }
 import ./route { has_room_for, hours_on, km_on }
 import ./spares { Spare }
 import ./status
 import ./task { Progress, Task, TooMuchWear, exceeds }
 import ./vehicle { Entry, Job, Problem, Vehicle }
 import ./warnings { Warnings }
-import ./wear { Hundredths, Trip, Wear }
+import ./wear { Trip, Wear }
 
 // The library's users get these from here.
 pub type Route = route.Route
@@ -218,12 +217,6 @@ spec fn does_the_required_work(job: Job, begun: Set<Text>, vehicle: Vehicle, rou
   }
 }
 
-// The hundredths of a km on legs with no hours, if that matters to any task.
-spec fn untimed_km(tasks: [Task], legs: [Leg]) -> Int {
-  if every task in tasks { task.limits.hours is none } { return 0 }
-  legs.sum(leg => if leg.trip.hours == 0 { leg.trip.km.units } else { 0 })
-}
-
 pub fn plan(vehicle: Vehicle, route: Route) -> Plan fails Problem {
   spec tasks = vehicle.schedule.tasks
 
@@ -309,7 +302,7 @@ pub fn plan(vehicle: Vehicle, route: Route) -> Plan fails Problem {
   // It has the vehicle's own warnings, whatever work it lists, and those of the route.
   claim if succeeds {
     Warnings { ..result.warnings, route_km_without_hours: 0 } == warnings.of_vehicle(vehicle)
-      and result.warnings.route_km_without_hours.units == untimed_km(tasks, route.legs)
+      and result.warnings.route_km_without_hours.units == warnings.untimed_km(tasks, route.legs)
   }
 
   vehicle.check_not_past(route.departs)
@@ -336,34 +329,7 @@ pub fn plan(vehicle: Vehicle, route: Route) -> Plan fails Problem {
   verdict = verdict_for(work, on_the_road)
   job_to_log: Job? = if verdict is :work_needed { job_for(work, vehicle, route) } else { none }
 
-  Plan { verdict, work, on_the_road, job_to_log, warnings: warnings_for(vehicle, route) }
-}
-
-fn warnings_for(vehicle: Vehicle, route: Route) -> Warnings {
-  spec tasks = vehicle.schedule.tasks
-
-  claim if fails {
-    any i in 0..tasks.size { not has_room_for(tasks[i], vehicle.progress[i], route.legs) }
-  }
-
-  claim if succeeds {
-    Warnings { ..result, route_km_without_hours: 0 } == warnings.of_vehicle(vehicle)
-      and result.route_km_without_hours.units == untimed_km(tasks, route.legs)
-  }
-
-  var km: Distance = 0
-  if vehicle.schedule.tasks.any(task => task.limits.hours is not none) {
-    for at, leg in route.legs {
-      invariant km.units == untimed_km(tasks, route.legs[..at])
-
-      // These km wear any task at least as much, so they're too many only if its wear is too.
-      invariant km.units <= km_on(tasks[0], route.legs[..at])
-
-      km = Hundredths.checked_add(km, leg.trip.km_without_hours()) else fail Problem.too_large
-    }
-  }
-
-  Warnings { ..warnings.of_vehicle(vehicle), route_km_without_hours: km }
+  Plan { verdict, work, on_the_road, job_to_log, warnings: warnings.of_route(vehicle, route) }
 }
 
 fn job_for(work: [Work], vehicle: Vehicle, route: Route) -> Job {

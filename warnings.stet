@@ -3,7 +3,10 @@
 pub module
 
 import ./odometer { Distance }
-import ./vehicle { Vehicle }
+import ./route { Leg, Route, has_room_for, km_on }
+import ./task { Task }
+import ./vehicle { Problem, Vehicle }
+import ./wear { Hundredths }
 
 // These km are as driven, whatever the terrain. A figure is 0 if there's nothing to warn of.
 pub data Warnings {
@@ -61,4 +64,38 @@ pub fn of_vehicle(vehicle: Vehicle) -> Warnings {
   }
 
   most
+}
+
+// The hundredths of a km on legs with no hours, if that matters to any task.
+internal spec fn untimed_km(tasks: [Task], legs: [Leg]) -> Int {
+  if every task in tasks { task.limits.hours is none } { return 0 }
+  legs.sum(leg => if leg.trip.hours == 0 { leg.trip.km.units } else { 0 })
+}
+
+// The vehicle's own two figures, and the route's.
+internal fn of_route(vehicle: Vehicle, route: Route) -> Warnings {
+  spec tasks = vehicle.schedule.tasks
+
+  claim if fails {
+    any i in 0..tasks.size { not has_room_for(tasks[i], vehicle.progress[i], route.legs) }
+  }
+
+  claim if succeeds {
+    Warnings { ..result, route_km_without_hours: 0 } == of_vehicle(vehicle)
+      and result.route_km_without_hours.units == untimed_km(tasks, route.legs)
+  }
+
+  var km: Distance = 0
+  if vehicle.schedule.tasks.any(task => task.limits.hours is not none) {
+    for at, leg in route.legs {
+      invariant km.units == untimed_km(tasks, route.legs[..at])
+
+      // These km wear any task at least as much, so they're too many only if its wear is too.
+      invariant km.units <= km_on(tasks[0], route.legs[..at])
+
+      km = Hundredths.checked_add(km, leg.trip.km_without_hours()) else fail Problem.too_large
+    }
+  }
+
+  Warnings { ..of_vehicle(vehicle), route_km_without_hours: km }
 }
