@@ -21,7 +21,7 @@ internal fn listed_work_is_enough(take vehicle: Vehicle, route: Route, extra: Li
   required = first.work.filter(work => work.task.is_mandatory).map(work => work.task.name)
   spec before = vehicle
   spec tasks = vehicle.schedule.tasks
-  spec fresh = Progress { done_on: route.departs }
+  spec fresh = route.fresh_start()
   prove every work in first.work {
     if work.task.is_mandatory { required.has(work.task.name) }
   }
@@ -57,7 +57,7 @@ internal fn job_to_log_is_right(take vehicle: Vehicle, route: Route) -> Bool {
   job = first.job_to_log else return first.verdict is not :work_needed
   before = copy vehicle
   spec tasks = vehicle.schedule.tasks
-  fresh: Progress? = Progress { done_on: route.departs }
+  fresh: Progress? = route.fresh_start()
 
   // `record` makes these two calls too. Making them here tells the prover that they return.
   _ = vehicle.schedule.expand(job.done)
@@ -114,7 +114,7 @@ internal fn cleared_vehicle_lasts(take vehicle: Vehicle, route: Route) -> Bool {
   if first.verdict is :route_too_long { return true }
   spec before = vehicle
   spec tasks = vehicle.schedule.tasks
-  spec fresh = Progress { done_on: route.departs }
+  spec fresh = route.fresh_start()
   if first.verdict is :work_needed {
     required = first.work.filter(work => work.task.is_mandatory).map(work => work.task.name)
     prove every work in first.work {
@@ -161,7 +161,7 @@ proof fn planned_jobs_look_after(task: Task, progress: Progress?, route: Route, 
   }
 
   claim is_looked_after(task, leaves_with(task, progress, route), route, jobs)
-  claim is_looked_after(task, Progress { done_on: route.departs }, route, jobs)
+  claim is_looked_after(task, route.fresh_start(), route, jobs)
 
   leaving = leaves_with(task, progress, route)
   latest_jobs_are_enough(task, leaving, route.legs, route.legs.size)
@@ -359,13 +359,13 @@ pub proof fn no_task_needs_fewer_jobs(
   other: [Int],
 ) {
   require if progress is some(known) { known.done_on <= route.departs }
-  require start == Progress { done_on: route.departs } or start == progress
+  require start == route.fresh_start() or start == progress
   require is_way_round(task, start, route.legs, other)
 
   claim gets_round_if_done(task, route)
   claim planned_jobs(task, progress, route).size <= other.size
 
-  spec fresh = Progress { done_on: route.departs }
+  spec fresh = route.fresh_start()
 
   // Doing the task first never spoils a way round, so it's enough to compare from a fresh start.
   prove is_way_round(task, fresh, route.legs, other)
@@ -378,7 +378,7 @@ pub proof fn route_without_stops_is_planned_whole(vehicle: Vehicle, route: Route
   require every leg in route.legs { leg.stop is none }
 
   spec tasks = vehicle.schedule.tasks
-  spec fresh = Progress { done_on: route.departs }
+  spec fresh = route.fresh_start()
   claim if plan(vehicle, route) returns planned {
     planned.on_the_road.is_empty() and planned.verdict is not :cleared_with_road_work
   }

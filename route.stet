@@ -43,6 +43,14 @@ fn is_in_order(departs: Date, legs: [Leg]) -> Bool {
   }
 }
 
+// How a task stands at departure if it's done that day. The code and its claims both call this, so
+// its own claim says what it has to be.
+internal fn Route.fresh_start(self) -> Progress {
+  claim result.done_on == @departs and result.wear == Wear {} and result.worn_out_on is none
+
+  Progress { done_on: @departs }
+}
+
 // The wear that these legs add to the task, in ten-thousandths.
 internal spec fn km_on(task: Task, legs: [Leg]) -> Int {
   legs.sum(leg => task.factors.wear_from(leg.trip).km.units)

@@ -36,7 +36,7 @@ fn needs_of(task: Task, progress: Progress?, route: Route) -> Needs {
 
   proof facts_about_needs(task, progress, route)
   cause = cause_for(task, progress, route) else return Needs {}
-  match course_for(task, Progress { done_on: route.departs }, route) {
+  match course_for(task, route.fresh_start(), route) {
     :overdue_on(leg) => Needs { work: Work { task, cause, overdue_anyway_on: leg } }
     :jobs(jobs_if_done) => {
       // The workshop does the task only if stops can't, or if that saves a job on the road. As it

@@ -19,9 +19,7 @@ spec fn lasts(task: Task, progress: Progress?, route: Route) -> Bool {
     and every leg in 0..route.legs.size { not is_overdue_by(task, start, route.legs, leg) }
 }
 
-spec fn lasts_if_done(task: Task, route: Route) -> Bool {
-  lasts(task, Progress { done_on: route.departs }, route)
-}
+spec fn lasts_if_done(task: Task, route: Route) -> Bool { lasts(task, route.fresh_start(), route) }
 
 // Whether this is the first leg by whose end the task is overdue, or else there's no such leg.
 spec fn is_first_overdue(task: Task, start: Progress, legs: [Leg], first: Size?) -> Bool {
@@ -37,7 +35,7 @@ spec fn is_explained(cause: Cause, task: Task, progress: Progress?, route: Route
 }
 
 spec fn gets_round_if_done(task: Task, route: Route) -> Bool {
-  gets_round(task, Progress { done_on: route.departs }, route.legs)
+  gets_round(task, route.fresh_start(), route.legs)
 }
 
 spec fn jobs_from(task: Task, start: Progress, route: Route) -> [Int] {
@@ -53,14 +51,13 @@ spec fn is_for_workshop(task: Task, progress: Progress?, route: Route) -> Bool {
   start = progress else return true
   task.standing(start, route.departs) is :overdue
     or not gets_round(task, start, route.legs)
-    or jobs_from(task, Progress { done_on: route.departs }, route).size
-      < jobs_from(task, start, route).size
+    or jobs_from(task, route.fresh_start(), route).size < jobs_from(task, start, route).size
 }
 
 // How the task stands at departure, once any work that's listed for it is done.
 spec fn leaves_with(task: Task, progress: Progress?, route: Route) -> Progress {
   if progress is some(start) and not is_for_workshop(task, progress, route) { return start }
-  Progress { done_on: route.departs }
+  route.fresh_start()
 }
 
 spec fn planned_jobs(task: Task, progress: Progress?, route: Route) -> [Int] {
@@ -69,7 +66,7 @@ spec fn planned_jobs(task: Task, progress: Progress?, route: Route) -> [Int] {
 
 // Whether the task is for the workshop, with the right cause and the right legs.
 spec fn is_called_for(work: Work, progress: Progress?, route: Route) -> Bool {
-  fresh = Progress { done_on: route.departs }
+  fresh = route.fresh_start()
   is_for_workshop(work.task, progress, route)
     and is_explained(work.cause, work.task, progress, route)
     and is_first_overdue_anyway(work.task, fresh, route.legs, work.overdue_anyway_on)

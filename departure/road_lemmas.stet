@@ -37,7 +37,7 @@ proof fn later_job_lasts_longer(
 proof fn fresh_task_lasts_longer(task: Task, start: Progress, route: Route) {
   require start.done_on <= route.departs
 
-  spec fresh = Progress { done_on: route.departs }
+  spec fresh = route.fresh_start()
   claim every leg in 0..route.legs.size {
     if is_overdue_by(task, fresh, route.legs, leg) { is_overdue_by(task, start, route.legs, leg) }
   }
