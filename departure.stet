@@ -6,14 +6,16 @@ pub module
 part departure/plan_types, departure/plan_terms
 part departure/needs, departure/road, departure/road_lemmas
 part departure/job_to_log, departure/spare_totals
-part proved
+
+// Each of these proves one more rule of plans, which `plan`'s own claims don't state.
+part departure/work_is_enough, departure/never_overdue, departure/fewest_jobs, departure/no_stops
 
 import time { Date }
 import ./route { has_room_for, hours_on, km_on }
 import ./spares { Spare }
 import ./status
 import ./task { Progress, Task, TooMuchWear, exceeds }
-import ./vehicle { Entry, Job, Problem, Vehicle }
+import ./vehicle { Job, Problem, Vehicle }
 import ./warnings { Warnings }
 import ./wear { Trip, Wear }
 

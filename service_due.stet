@@ -9,7 +9,7 @@ pub module
 import json { Json }
 import ./departure { Route }
 import ./schedule { Name, Schedule, Service }
-import ./vehicle { Entry, Problem, Vehicle }
+import ./vehicle { Entry, Problem, Vehicle, trip_km }
 import ./wear { Amount }
 
 data ScheduleFile is Json { services: List<Service> }
@@ -100,8 +100,4 @@ spec fn has_no_false_record(vehicle: Vehicle, entries: [Entry]) -> Bool {
       }
     }
   }
-}
-
-spec fn trip_km(entries: [Entry]) -> Int {
-  entries.sum(entry => if entry is :trip(trip) { trip.km.units } else { 0 })
 }

@@ -79,6 +79,11 @@ pub fn Entry.date(self) -> Date {
   }
 }
 
+// The km of the trips among these entries, in hundredths.
+internal spec fn trip_km(entries: [Entry]) -> Int {
+  entries.sum(entry => if entry is :trip(trip) { trip.km.units } else { 0 })
+}
+
 pub fn Vehicle.record(edit self, entry: Entry) fails Problem {
   // An entry is accepted if and only if it makes sense, and the totals can be counted.
   claim succeeds == ((old self).makes_sense(entry) and (old self).has_room_for(entry))

@@ -2,10 +2,12 @@
 
 pub module
 
+part between_jobs
+
 import ./odometer { Distance }
 import ./route { Leg, Route, has_room_for, km_on }
 import ./task { Task }
-import ./vehicle { Problem, Vehicle }
+import ./vehicle { Entry, Problem, Vehicle, trip_km }
 import ./wear { Hundredths }
 
 // These km are as driven, whatever the terrain. A figure is 0 if there's nothing to warn of.

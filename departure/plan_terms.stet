@@ -19,8 +19,6 @@ spec fn lasts(task: Task, progress: Progress?, route: Route) -> Bool {
     and every leg in 0..route.legs.size { not is_overdue_by(task, start, route.legs, leg) }
 }
 
-spec fn lasts_if_done(task: Task, route: Route) -> Bool { lasts(task, route.fresh_start(), route) }
-
 // Whether this is the first leg by whose end the task is overdue, or else there's no such leg.
 spec fn is_first_overdue(task: Task, start: Progress, legs: [Leg], first: Size?) -> Bool {
   (if first is some(leg) { is_overdue_by(task, start, legs, leg) } else { true })

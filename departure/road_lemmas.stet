@@ -117,77 +117,3 @@ proof fn latest_jobs_are_enough(task: Task, start: Progress, legs: [Leg], count:
 
   if count > 0 { latest_jobs_are_enough(task, start, legs, count - 1) }
 }
-
-spec fn is_way_round(task: Task, start: Progress, legs: [Leg], jobs: [Int]) -> Bool {
-  (every job in jobs { can_be_done(task, legs, job) })
-    and every leg in 0..legs.size { is_saved_by(task, start, legs, jobs, leg) }
-}
-
-proof fn way_round_is_found(task: Task, start: Progress, route: Route, other: [Int]) {
-  require start.done_on <= route.departs, is_way_round(task, start, route.legs, other)
-
-  claim gets_round(task, start, route.legs)
-
-  prove every leg in 0..route.legs.size { not is_overdue_anyway(task, start, route.legs, leg) } by {
-    stop = last_stop(task, route.legs, leg)
-    if is_overdue_anyway(task, start, route.legs, leg) {
-      needs_later_job(task, start, route, other, stop, leg)
-    }
-  }
-}
-
-// If one job is too early to save a leg, every way round has a later one before that leg.
-proof fn needs_later_job(
-  task: Task,
-  start: Progress,
-  route: Route,
-  other: [Int],
-  early: Int,
-  leg: Int,
-) {
-  require start.done_on <= route.departs, is_way_round(task, start, route.legs, other)
-  require no_job <= early < leg < route.legs.size,
-    is_overdue_after(task, start, route.legs, early, leg)
-
-  claim any job in other { early < job <= last_stop(task, route.legs, leg) }
-
-  later_job_lasts_longer(task, start, route, no_job, early, leg)
-  prove every job in other {
-    if job <= early { is_overdue_after(task, start, route.legs, job, leg) }
-  } by {
-    later_job_lasts_longer(task, start, route, job, early, leg)
-  }
-}
-
-// By the time of each job that's planned, any other way round has had at least as many.
-proof fn latest_jobs_are_fewest(
-  task: Task,
-  start: Progress,
-  route: Route,
-  other: [Int],
-  count: Int,
-) {
-  require start.done_on <= route.departs, is_way_round(task, start, route.legs, other)
-  require 0 <= count <= route.legs.size
-
-  spec jobs = latest_jobs(task, start, route.legs, count)
-  claim no_job <= last_job(jobs) < count
-  claim jobs.size <= jobs_up_to(other, last_job(jobs))
-
-  if count > 0 {
-    latest_jobs_are_fewest(task, start, route, other, count - 1)
-    previous = last_job(latest_jobs(task, start, route.legs, count - 1))
-    if is_overdue_after(task, start, route.legs, previous, count - 1) {
-      needs_later_job(task, start, route, other, previous, count - 1)
-      one_more_job(other, previous, last_stop(task, route.legs, count - 1))
-    }
-  }
-}
-
-spec fn jobs_up_to(jobs: [Int], leg: Int) -> Int { jobs.count(job => job <= leg) }
-
-proof fn one_more_job(jobs: [Int], early: Int, late: Int) {
-  require any job in jobs { early < job <= late }
-
-  claim jobs_up_to(jobs, early) < jobs_up_to(jobs, late)
-}
