@@ -101,7 +101,7 @@ left out, and so is a section with no lines. A warning never changes a verdict o
 
 No warning doesn't mean that the logbook is right. Too few hours go unseen, such as 1 for a trip of
 3,000 km. So does a trip that's logged below the reading that covers it, which hides as many
-unlogged km at the next reading, even after a job.
+unexplained km at the next reading, even after a job.
 
 ## The files
 
@@ -187,7 +187,7 @@ at its word, so a wrong date or a missing trip can still clear a vehicle that sh
   odometer's first reading makes no difference to it. If a reading has risen by more than the trips
   logged since the last one, the extra km count once against every task that has a record, as good
   road with one engine hour for each 25 km. Only those totals are compared. So a trip that's logged
-  after the reading that covers it counts twice, and can hide unlogged km at the next reading.
+  after the reading that covers it counts twice, and can hide unexplained km at the next reading.
 - **Due dates.** A task is due once any of its limits is reached, and overdue once any is passed.
   Its due date is the day that its days run out, or that of the entry which took it to a limit in km
   or hours, whichever is first. The km, hours and days that are left are exact.

@@ -14,14 +14,15 @@ internal fn after_driving(take vehicle: Vehicle, entries: [Entry]) -> Vehicle {
   claim if succeeds { has_gained_hours(old vehicle, entries, result) }
 
   // No guess goes unreported. If a task has km or hours left to show, the warnings cover all of
-  // those other km. If it has hours, they also cover every trip that gave none.
+  // the unexplained km. If it has hours, they also cover every trip that gave none.
   claim if succeeds and of_vehicle(result) returns shown {
     every i, task in result.schedule.tasks {
       if result.progress[i] is some(now) {
         left = task.margin(now, now.done_on)
         ((left.km is none and left.hours is none)
-            or shown.unexplained_km.units >= other_km(old vehicle, entries, result))
-          and (left.hours is none or shown.trip_km_without_hours.units >= untimed_trip_km(entries))
+            or shown.unexplained_km.units >= unexplained_between(old vehicle, entries, result))
+          and (left.hours is none
+            or shown.trip_km_without_hours.units >= trip_km_without_hours(entries))
       }
     }
   }
@@ -31,8 +32,8 @@ internal fn after_driving(take vehicle: Vehicle, entries: [Entry]) -> Vehicle {
     invariant has_gained_hours(before, entries[..at], vehicle)
     invariant every progress in vehicle.progress {
       if progress is some(now) {
-        now.wear.unexplained_km.units >= other_km(before, entries[..at], vehicle)
-          and now.wear.km_without_hours.units >= untimed_trip_km(entries[..at])
+        now.wear.unexplained_km.units >= unexplained_between(before, entries[..at], vehicle)
+          and now.wear.km_without_hours.units >= trip_km_without_hours(entries[..at])
       }
     }
 
@@ -43,11 +44,11 @@ internal fn after_driving(take vehicle: Vehicle, entries: [Entry]) -> Vehicle {
 }
 
 // The hundredths of a km that the vehicle has gained beyond the trips in these entries.
-spec fn other_km(before: Vehicle, entries: [Entry], after: Vehicle) -> Int {
+spec fn unexplained_between(before: Vehicle, entries: [Entry], after: Vehicle) -> Int {
   after.odometer.distance.units - before.odometer.distance.units - trip_km(entries)
 }
 
-spec fn untimed_trip_km(entries: [Entry]) -> Int {
+spec fn trip_km_without_hours(entries: [Entry]) -> Int {
   entries.sum(entry => if entry is :trip(trip) and trip.hours == 0 { trip.km.units } else { 0 })
 }
 
@@ -56,7 +57,7 @@ spec fn has_gained_hours(before: Vehicle, entries: [Entry], after: Vehicle) -> B
     if before.progress[i] is some(was) {
       after.progress[i] is some(now)
         and 25 * (now.wear.hours.units - was.wear.hours.units - trip_hours(task, entries))
-          == 100 * other_km(before, entries, after)
+          == 100 * unexplained_between(before, entries, after)
     }
   }
 }

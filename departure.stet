@@ -109,7 +109,8 @@ pub fn plan(vehicle: Vehicle, route: Route) -> Plan fails Problem {
   // It has the vehicle's own warnings, whatever work it lists, and those of the route.
   claim if succeeds {
     Warnings { ..result.warnings, route_km_without_hours: 0 } == warnings.of_vehicle(vehicle)
-      and result.warnings.route_km_without_hours.units == warnings.untimed_km(tasks, route.legs)
+      and result.warnings.route_km_without_hours.units
+        == warnings.route_km_without_hours(tasks, route.legs)
   }
 
   vehicle.check_not_past(route.departs)

@@ -176,7 +176,7 @@ fn since_done(rule: Rule, task: Int, steps: [Step]) -> List<List<Step>> {
   copy logbooks[last_job + 1..]
 }
 
-fn untimed_km(step: Step) -> Int {
+fn km_without_hours(step: Step) -> Int {
   if step.action is :drive(drive) and drive.hours == 0 { drive.km } else { 0 }
 }
 
@@ -184,20 +184,20 @@ fn expected_warnings(written: Written, steps: [Step], legs: [Step]) -> Warnings 
   var unexplained = 0, of_trips = 0, of_route = 0
   for task in 0..task_count {
     rule = written.rule(task)
-    var read_km = 0, trip_km = 0
+    var unexplained_km = 0, trip_km = 0
     for so_far in since_done(rule, task, steps) {
       step = so_far[so_far.size - 1]
-      if step.action is not :drive(_) { read_km += km_added(so_far) }
-      trip_km += untimed_km(step)
+      if step.action is not :drive(_) { unexplained_km += km_added(so_far) }
+      trip_km += km_without_hours(step)
     }
 
     if (rule.limits.km else rule.limits.hours) is not none {
-      unexplained = max(unexplained, read_km)
+      unexplained = max(unexplained, unexplained_km)
     }
 
     if rule.limits.hours is not none {
       of_trips = max(of_trips, trip_km)
-      of_route = legs.sum(leg => untimed_km(leg))
+      of_route = legs.sum(leg => km_without_hours(leg))
     }
   }
 

@@ -23,9 +23,9 @@ pub fn Odometer.after_trip(self, km: Amount) -> Odometer? {
   }
 }
 
-// The km that a reading shows and no trip accounts for. An odometer that shows less than the trips
+// The km that a reading shows and no trip explains. An odometer that shows less than the trips
 // may be slow or dead, so the trips stand.
-pub fn Odometer.unlogged(self, reading: Amount) -> Amount {
+pub fn Odometer.unexplained_km(self, reading: Amount) -> Amount {
   shown = reading - @reading
   if shown > @logged_since { shown - @logged_since } else { 0 }
 }

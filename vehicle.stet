@@ -149,7 +149,7 @@ pub fn Vehicle.record(edit self, entry: Entry) fails Problem {
     }
   }
 
-  // The km that only an odometer shows count once, as good road, with an engine hour for each 25.
+  // The km that no trip explains count once, as good road, with an engine hour for each 25.
   claim if succeeds and entry is :reading(_) | :odometer_replaced(_) {
     every i in 0..@progress.size {
       if @progress[i] is some(now) and (old @progress)[i] is some(was) {
@@ -165,11 +165,11 @@ pub fn Vehicle.record(edit self, entry: Entry) fails Problem {
     every i in 0..@progress.size {
       if @progress[i] is some(now) and (old @progress)[i] is some(was) {
         unexplained = now.wear.unexplained_km.units - was.wear.unexplained_km.units
-        untimed = now.wear.km_without_hours.units - was.wear.km_without_hours.units
+        without_hours = now.wear.km_without_hours.units - was.wear.km_without_hours.units
         if entry is :trip(trip) {
-          unexplained == 0 and untimed == if trip.hours == 0 { trip.km.units } else { 0 }
+          unexplained == 0 and without_hours == if trip.hours == 0 { trip.km.units } else { 0 }
         } else {
-          unexplained == km_added(before, entry) and untimed == 0
+          unexplained == km_added(before, entry) and without_hours == 0
         }
       }
     }
@@ -243,12 +243,12 @@ spec fn km_added(odometer: Odometer, entry: Entry) -> Int {
   match entry {
     :trip(trip) => trip.km.units
     :job(_) => 0
-    :reading(reading) => beyond_trips(odometer, reading.odometer)
-    :odometer_replaced(replacement) => beyond_trips(odometer, replacement.old_reading)
+    :reading(reading) => unexplained_at(odometer, reading.odometer)
+    :odometer_replaced(replacement) => unexplained_at(odometer, replacement.old_reading)
   }
 }
 
-spec fn beyond_trips(odometer: Odometer, reading: Amount) -> Int {
+spec fn unexplained_at(odometer: Odometer, reading: Amount) -> Int {
   max(0, reading.units - odometer.reading.units - odometer.logged_since.units)
 }
 
@@ -290,8 +290,8 @@ fn Vehicle.read_odometer(edit self, date: Date, reading: Amount) {
   proved require not @is_past(date)
 
   if reading < @odometer.reading { fail Problem.ran_backward(reading, @odometer.reading) }
-  km = @odometer.unlogged(reading)
-  @drive(date, km, _ => Wear.of_unlogged(km))
+  km = @odometer.unexplained_km(reading)
+  @drive(date, km, _ => Wear.of_unexplained(km))
   @odometer = @odometer.restarted_at(reading)
 }
 

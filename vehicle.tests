@@ -76,7 +76,7 @@ fn replaced(on: Int, old_reading: Amount, new_reading: Amount) -> Entry {
   :odometer_replaced(Replacement { date: day(on), old_reading, new_reading })
 }
 
-test "a reading adds only the km that no trip accounts for" {
+test "a reading adds only the km that no trip explains" {
   vehicle = serviced([:trip(drive(1, 100, dusty: true)), reading(2, 1130), reading(3, 1130)])
   expect vehicle.odometer.distance == 1130
   expect vehicle.worn_km() == [130, 330, 130, 130]
@@ -101,7 +101,7 @@ test "an odometer can't run backward" {
   expect vehicle.record(replaced(2, 1499, 0)) fails :ran_backward(1499, 1500)
 }
 
-test "km that only the odometer shows wear a task out on the day of the reading" {
+test "km that no trip explains wear a task out on the day of the reading" {
   entry = each(reading(7, 6000), replaced(7, 6000, 0))
   oil = serviced([:trip(drive(1, 100)), entry, :trip(drive(9, 1))]).progress[0]
   expect oil?.worn_out_on == day(7) and oil?.wear.hours == 198  // 2 logged, and 4,900 km at 25

@@ -28,7 +28,7 @@ spec fn unexplained_for(vehicle: Vehicle, i: Int) -> Int {
 }
 
 // The same for its km of trips with no hours.
-spec fn untimed_for(vehicle: Vehicle, i: Int) -> Int {
+spec fn without_hours_for(vehicle: Vehicle, i: Int) -> Int {
   task = vehicle.schedule.tasks.get(i) else return 0
   if task.limits.hours is none { return 0 }
   vehicle.progress[i]?.wear.km_without_hours.units else 0
@@ -42,13 +42,13 @@ pub fn of_vehicle(vehicle: Vehicle) -> Warnings {
   // Each figure covers every task, and is either 0 or just what one of them has.
   claim every i in 0..count {
     unexplained_for(vehicle, i) <= result.unexplained_km.units
-      and untimed_for(vehicle, i) <= result.trip_km_without_hours.units
+      and without_hours_for(vehicle, i) <= result.trip_km_without_hours.units
   }
 
   claim result.unexplained_km == 0
     or any i in 0..count { unexplained_for(vehicle, i) == result.unexplained_km.units }
   claim result.trip_km_without_hours == 0 or any i in 0..count {
-    untimed_for(vehicle, i) == result.trip_km_without_hours.units
+    without_hours_for(vehicle, i) == result.trip_km_without_hours.units
   }
 
   claim result.route_km_without_hours == 0
@@ -69,7 +69,7 @@ pub fn of_vehicle(vehicle: Vehicle) -> Warnings {
 }
 
 // The hundredths of a km on legs with no hours, if that matters to any task.
-internal spec fn untimed_km(tasks: [Task], legs: [Leg]) -> Int {
+internal spec fn route_km_without_hours(tasks: [Task], legs: [Leg]) -> Int {
   if every task in tasks { task.limits.hours is none } { return 0 }
   legs.sum(leg => if leg.trip.hours == 0 { leg.trip.km.units } else { 0 })
 }
@@ -84,13 +84,13 @@ internal fn of_route(vehicle: Vehicle, route: Route) -> Warnings {
 
   claim if succeeds {
     Warnings { ..result, route_km_without_hours: 0 } == of_vehicle(vehicle)
-      and result.route_km_without_hours.units == untimed_km(tasks, route.legs)
+      and result.route_km_without_hours.units == route_km_without_hours(tasks, route.legs)
   }
 
   var km: Distance = 0
   if vehicle.schedule.tasks.any(task => task.limits.hours is not none) {
     for at, leg in route.legs {
-      invariant km.units == untimed_km(tasks, route.legs[..at])
+      invariant km.units == route_km_without_hours(tasks, route.legs[..at])
 
       // These km wear any task at least as much, so they're too many only if its wear is too.
       invariant km.units <= km_on(tasks[0], route.legs[..at])

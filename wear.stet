@@ -40,7 +40,7 @@ pub data Factors {
 pub data Wear {
   km: Worn = 0,
   hours: Worn = 0,
-  unexplained_km: Hundredths = 0,    // those of the km that only an odometer showed
+  unexplained_km: Hundredths = 0,    // those of the km that no trip explains
   km_without_hours: Hundredths = 0,  // those of trips with no hours, before terrain is counted
 }
   where km >= 0 and hours >= 0,
@@ -96,8 +96,8 @@ spec fn is_at_least(wear: Wear, factor: Factor, trip: Trip) -> Bool {
 // In km per hour. It divides 100, so the hours for any Amount of km fit a Worn exactly.
 const assumed_speed = 25
 
-// Nothing is known of km that nobody logged, so they count as good road at an assumed speed.
-internal fn Wear.of_unlogged(km: Amount) -> Wear {
+// Nothing is known of km that no trip explains, so they count as good road at an assumed speed.
+internal fn Wear.of_unexplained(km: Amount) -> Wear {
   Wear {
     km: Worn.units(100 * km.units),
     hours: Worn.units(100 * km.units / assumed_speed),

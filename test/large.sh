@@ -97,17 +97,17 @@ grep -qx CLEARED out
 # shows 0.01 km more than they do.
 sed 's/"km": 10000/&, "hours": 100/g' schedule.json > by_hours.json
 sed -e '2,$s/.*"job".*/,/' -e 's/"hours": 2/"hours": 0/' -e 's/"old_reading": 2000/&.01/' \
-  logbook.json > untimed.json
+  logbook.json > without_hours.json
 route 100000 10000000 null
 cat > expected <<'END'
 Warnings:
   km that no trip explains, counted as good road: 100
   km of trips with no engine hours: 20,000,000
 END
-"$PROGRAM" status by_hours.json untimed.json --on 2027-01-01 > out
+"$PROGRAM" status by_hours.json without_hours.json --on 2027-01-01 > out
 tail -n 3 out | diff expected -
 echo '  km of this route with no engine hours: 1,000,000,000,000' >> expected
 code=0
-"$PROGRAM" plan by_hours.json untimed.json route.json > out || code=$?
+"$PROGRAM" plan by_hours.json without_hours.json route.json > out || code=$?
 test "$code" = 1
 sed -n 4,7p out | diff expected -
