@@ -130,7 +130,7 @@ pub fn plan(vehicle: Vehicle, route: Route) -> Plan fails Problem {
 
     if needs.work is some(item) { work.push(item) }
     shared_task = Frozen.of(task)
-    on_the_road.append(needs.jobs.map(leg => RoadJob { leg, task: shared_task }))
+    on_the_road.append(needs.job_legs.map(leg => RoadJob { leg, task: shared_task }))
   }
 
   on_the_road.sort_by_int(job => job.leg)

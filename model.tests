@@ -181,7 +181,7 @@ fn km_without_hours(step: Step) -> Int {
 }
 
 fn expected_warnings(written: Written, steps: [Step], legs: [Step]) -> Warnings {
-  var unexplained = 0, of_trips = 0, of_route = 0
+  var most_unexplained = 0, of_trips = 0, of_route = 0
   for task in 0..task_count {
     rule = written.rule(task)
     var unexplained_km = 0, trip_km = 0
@@ -192,7 +192,7 @@ fn expected_warnings(written: Written, steps: [Step], legs: [Step]) -> Warnings 
     }
 
     if (rule.limits.km else rule.limits.hours) is not none {
-      unexplained = max(unexplained, unexplained_km)
+      most_unexplained = max(most_unexplained, unexplained_km)
     }
 
     if rule.limits.hours is not none {
@@ -202,7 +202,7 @@ fn expected_warnings(written: Written, steps: [Step], legs: [Step]) -> Warnings 
   }
 
   Warnings {
-    unexplained_km: Hundredths(unexplained),
+    unexplained_km: Hundredths(most_unexplained),
     trip_km_without_hours: Hundredths(of_trips),
     route_km_without_hours: Hundredths(of_route),
   }
@@ -318,12 +318,12 @@ fn is_fit(rule: Rule, task: Int, steps: [Step]) -> Bool {
 }
 
 // Drives the route in the model, does the task after these legs, and looks at it on each arrival.
-fn first_unfit_leg(rule: Rule, task: Int, steps: [Step], legs: [Stage], jobs: [Int]) -> Int? {
+fn first_unfit_leg(rule: Rule, task: Int, steps: [Step], legs: [Stage], job_legs: [Int]) -> Int? {
   var so_far = copy steps
   for i, leg in legs {
     so_far.push(leg.step())
     if not is_fit(rule, task, so_far) { return i }
-    if jobs.has(i) { so_far.push(job_for(Part.all[task])) }
+    if job_legs.has(i) { so_far.push(job_for(Part.all[task])) }
   }
 
   none
@@ -335,33 +335,33 @@ fn stops_for(rule: Rule, legs: [Stage]) -> List<Int> {
 }
 
 // Tries every choice of stops. Of those that get round, it takes the fewest, and then the latest.
-fn best_jobs(rule: Rule, task: Int, steps: [Step], legs: [Stage]) -> List<Int>? {
+fn best_job_legs(rule: Rule, task: Int, steps: [Step], legs: [Stage]) -> List<Int>? {
   if not is_fit(rule, task, steps) { return none }
   var choices: List<List<Int>> = [[]]
-  for stop in stops_for(rule, legs) { choices.append(choices.map(jobs => jobs + [stop])) }
-  choices.sort_by(jobs => (jobs.size, -jobs.sum()))
-  try choices.first_where(jobs => first_unfit_leg(rule, task, steps, legs, jobs) is none)
+  for stop in stops_for(rule, legs) { choices.append(choices.map(job_legs => job_legs + [stop])) }
+  choices.sort_by(job_legs => (job_legs.size, -job_legs.sum()))
+  try choices.first_where(job_legs => first_unfit_leg(rule, task, steps, legs, job_legs) is none)
 }
 
-data ExpectedWork { is_listed: Bool, jobs: List<Int> = [], overdue_anyway_on: Int? = none }
+data ExpectedWork { is_listed: Bool, job_legs: List<Int> = [], overdue_anyway_on: Int? = none }
 
 fn expected_work(rule: Rule, task: Int, steps: [Step], legs: [Stage]) -> ExpectedWork {
   done = steps + [job_for(Part.all[task])]
   overdue_anyway_on = first_unfit_leg(rule, task, done, legs, stops_for(rule, legs))
-  if_done = best_jobs(rule, task, done, legs)
+  if_done = best_job_legs(rule, task, done, legs)
     else return ExpectedWork { is_listed: true, overdue_anyway_on }
 
-  if best_jobs(rule, task, steps, legs) is some(jobs) and jobs.size <= if_done.size {
-    return ExpectedWork { is_listed: false, jobs }
+  if best_job_legs(rule, task, steps, legs) is some(job_legs) and job_legs.size <= if_done.size {
+    return ExpectedWork { is_listed: false, job_legs }
   }
 
-  ExpectedWork { is_listed: true, jobs: if_done }
+  ExpectedWork { is_listed: true, job_legs: if_done }
 }
 
 fn expected_verdict(mandatory: [ExpectedWork]) -> Verdict {
   if mandatory.any(work => work.overdue_anyway_on is not none) { return :route_too_long }
   if mandatory.any(work => work.is_listed) { return :work_needed }
-  if mandatory.any(work => work.jobs.size > 0) { :cleared_with_road_work } else { :cleared }
+  if mandatory.any(work => work.job_legs.size > 0) { :cleared_with_road_work } else { :cleared }
 }
 
 // The services and tasks, in the order that the schedule has them.
@@ -415,7 +415,7 @@ fn check_plan(written: Written, steps: [Step], legs: [Stage]) {
       .map(i => (Text(Part.all[i].name), wanted[i].overdue_anyway_on))
   expect plan.on_the_road.map(job => (Int(job.leg), job.task.name))
     == indexes(legs.size).flat_map(leg => {
-      tasks.filter(i => wanted[i].jobs.has(leg)).map(i => (leg, Text(Part.all[i].name)))
+      tasks.filter(i => wanted[i].job_legs.has(leg)).map(i => (leg, Text(Part.all[i].name)))
     })
 
   var with_job = copy vehicle

@@ -16,7 +16,7 @@ pub proof fn no_task_needs_fewer_jobs(
   require is_way_round(task, start, route.legs, other)
 
   claim gets_round_if_done(task, route)
-  claim planned_jobs(task, progress, route).size <= other.size
+  claim planned_job_legs(task, progress, route).size <= other.size
 
   spec fresh = route.fresh_start()
 
@@ -26,9 +26,9 @@ pub proof fn no_task_needs_fewer_jobs(
   latest_jobs_are_fewest(task, fresh, route, other, route.legs.size)
 }
 
-spec fn is_way_round(task: Task, start: Progress, legs: [Leg], jobs: [Int]) -> Bool {
-  (every job in jobs { can_be_done(task, legs, job) })
-    and every leg in 0..legs.size { is_saved_by(task, start, legs, jobs, leg) }
+spec fn is_way_round(task: Task, start: Progress, legs: [Leg], job_legs: [Int]) -> Bool {
+  (every job_leg in job_legs { can_be_done(task, legs, job_leg) })
+    and every leg in 0..legs.size { is_saved_by(task, start, legs, job_legs, leg) }
 }
 
 proof fn way_round_is_found(task: Task, start: Progress, route: Route, other: [Int]) {
@@ -54,16 +54,16 @@ proof fn needs_later_job(
   leg: Int,
 ) {
   require start.done_on <= route.departs, is_way_round(task, start, route.legs, other)
-  require no_job <= early < leg < route.legs.size,
+  require no_leg <= early < leg < route.legs.size,
     is_overdue_after(task, start, route.legs, early, leg)
 
-  claim any job in other { early < job <= last_stop(task, route.legs, leg) }
+  claim any job_leg in other { early < job_leg <= last_stop(task, route.legs, leg) }
 
-  later_job_lasts_longer(task, start, route, no_job, early, leg)
-  prove every job in other {
-    if job <= early { is_overdue_after(task, start, route.legs, job, leg) }
+  later_job_lasts_longer(task, start, route, no_leg, early, leg)
+  prove every job_leg in other {
+    if job_leg <= early { is_overdue_after(task, start, route.legs, job_leg, leg) }
   } by {
-    later_job_lasts_longer(task, start, route, job, early, leg)
+    later_job_lasts_longer(task, start, route, job_leg, early, leg)
   }
 }
 
@@ -78,13 +78,13 @@ proof fn latest_jobs_are_fewest(
   require start.done_on <= route.departs, is_way_round(task, start, route.legs, other)
   require 0 <= count <= route.legs.size
 
-  spec jobs = latest_jobs(task, start, route.legs, count)
-  claim no_job <= last_job(jobs) < count
-  claim jobs.size <= jobs_up_to(other, last_job(jobs))
+  spec job_legs = latest_job_legs(task, start, route.legs, count)
+  claim no_leg <= last_job_leg(job_legs) < count
+  claim job_legs.size <= jobs_up_to(other, last_job_leg(job_legs))
 
   if count > 0 {
     latest_jobs_are_fewest(task, start, route, other, count - 1)
-    previous = last_job(latest_jobs(task, start, route.legs, count - 1))
+    previous = last_job_leg(latest_job_legs(task, start, route.legs, count - 1))
     if is_overdue_after(task, start, route.legs, previous, count - 1) {
       needs_later_job(task, start, route, other, previous, count - 1)
       one_more_job(other, previous, last_stop(task, route.legs, count - 1))
@@ -92,10 +92,10 @@ proof fn latest_jobs_are_fewest(
   }
 }
 
-spec fn jobs_up_to(jobs: [Int], leg: Int) -> Int { jobs.count(job => job <= leg) }
+spec fn jobs_up_to(job_legs: [Int], leg: Int) -> Int { job_legs.count(job_leg => job_leg <= leg) }
 
-proof fn one_more_job(jobs: [Int], early: Int, late: Int) {
-  require any job in jobs { early < job <= late }
+proof fn one_more_job(job_legs: [Int], early: Int, late: Int) {
+  require any job_leg in job_legs { early < job_leg <= late }
 
-  claim jobs_up_to(jobs, early) < jobs_up_to(jobs, late)
+  claim jobs_up_to(job_legs, early) < jobs_up_to(job_legs, late)
 }

@@ -3,7 +3,7 @@
 part of departure
 
 // What one task needs before departure, and the legs at whose ends it's then done.
-data Needs { work: Work? = none, jobs: List<Size> = [] }
+data Needs { work: Work? = none, job_legs: List<Size> = [] }
 
 fn needs_of(task: Task, progress: Progress?, route: Route) -> Needs {
   proved require if progress is some(start) { start.done_on <= route.departs }
@@ -21,13 +21,13 @@ fn needs_of(task: Task, progress: Progress?, route: Route) -> Needs {
     gets_round_if_done(task, route) == (result.work?.overdue_anyway_on is none)
   }
 
-  claim if succeeds { result.jobs == planned_jobs(task, progress, route) }
+  claim if succeeds { result.job_legs == planned_job_legs(task, progress, route) }
   claim if succeeds {
-    every job in result.jobs { can_be_done(task, route.legs, job) }
+    every job_leg in result.job_legs { can_be_done(task, route.legs, job_leg) }
   }
 
   claim if succeeds {
-    (result.work is none and result.jobs.is_empty()) == lasts(task, progress, route)
+    (result.work is none and result.job_legs.is_empty()) == lasts(task, progress, route)
   }
 
   claim if succeeds and lasts(task, progress, route) {
@@ -38,17 +38,17 @@ fn needs_of(task: Task, progress: Progress?, route: Route) -> Needs {
   cause = cause_for(task, progress, route) else return Needs {}
   match course_for(task, route.fresh_start(), route) {
     :overdue_on(leg) => Needs { work: Work { task, cause, overdue_anyway_on: leg } }
-    :jobs(jobs_if_done) => {
+    :job_legs(job_legs_if_done) => {
       // The workshop does the task only if stops can't, or if that saves a job on the road. As it
       // stands it needs at least one.
-      if jobs_if_done.size > 0
+      if job_legs_if_done.size > 0
           and progress is some(start)
-          and course_for(task, start, route) is :jobs(jobs)
-          and jobs.size <= jobs_if_done.size {
-        return Needs { jobs }
+          and course_for(task, start, route) is :job_legs(job_legs)
+          and job_legs.size <= job_legs_if_done.size {
+        return Needs { job_legs }
       }
 
-      Needs { work: Work { task, cause, overdue_anyway_on: none }, jobs: jobs_if_done }
+      Needs { work: Work { task, cause, overdue_anyway_on: none }, job_legs: job_legs_if_done }
     }
   }
 }

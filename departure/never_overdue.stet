@@ -55,7 +55,7 @@ spec fn is_looked_after(task: Task, start: Progress, route: Route, jobs: [RoadJo
 proof fn planned_jobs_look_after(task: Task, progress: Progress?, route: Route, jobs: [RoadJob]) {
   require if progress is some(start) { start.done_on <= route.departs }
   require gets_round_if_done(task, route)
-  require every leg in planned_jobs(task, progress, route) {
+  require every leg in planned_job_legs(task, progress, route) {
     any job in jobs { job.leg == leg and job.task.value == task }
   }
 

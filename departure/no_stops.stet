@@ -49,7 +49,7 @@ proof fn stops_make_no_difference(task: Task, progress: Progress?, route: Route)
   claim is_for_workshop(task, progress, route) == not lasts(task, progress, route)
   claim gets_round_if_done(task, route) == lasts_if_done(task, route)
 
-  prove every leg in 0..route.legs.size { last_stop(task, route.legs, leg) == no_job }
+  prove every leg in 0..route.legs.size { last_stop(task, route.legs, leg) == no_leg }
 
   if progress is some(start) and task.standing(start, route.departs) is :overdue {
     overdue_task_cannot_get_round(task, start, route)

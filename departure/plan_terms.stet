@@ -36,9 +36,9 @@ spec fn gets_round_if_done(task: Task, route: Route) -> Bool {
   gets_round(task, route.fresh_start(), route.legs)
 }
 
-spec fn jobs_from(task: Task, start: Progress, route: Route) -> [Int] {
+spec fn job_legs_from(task: Task, start: Progress, route: Route) -> [Int] {
   if gets_round(task, start, route.legs) {
-    latest_jobs(task, start, route.legs, route.legs.size)
+    latest_job_legs(task, start, route.legs, route.legs.size)
   } else {
     []
   }
@@ -49,7 +49,7 @@ spec fn is_for_workshop(task: Task, progress: Progress?, route: Route) -> Bool {
   start = progress else return true
   task.standing(start, route.departs) is :overdue
     or not gets_round(task, start, route.legs)
-    or jobs_from(task, route.fresh_start(), route).size < jobs_from(task, start, route).size
+    or job_legs_from(task, route.fresh_start(), route).size < job_legs_from(task, start, route).size
 }
 
 // How the task stands at departure, once any work that's listed for it is done.
@@ -58,8 +58,8 @@ spec fn leaves_with(task: Task, progress: Progress?, route: Route) -> Progress {
   route.fresh_start()
 }
 
-spec fn planned_jobs(task: Task, progress: Progress?, route: Route) -> [Int] {
-  jobs_from(task, leaves_with(task, progress, route), route)
+spec fn planned_job_legs(task: Task, progress: Progress?, route: Route) -> [Int] {
+  job_legs_from(task, leaves_with(task, progress, route), route)
 }
 
 // Whether the task is for the workshop, with the right cause and the right legs.
@@ -100,21 +100,21 @@ spec fn lists_the_jobs(vehicle: Vehicle, route: Route, count: Int, listed: [Road
   tasks = vehicle.schedule.tasks
   0 <= count <= tasks.size
     and (every i in 0..count {
-      every leg in jobs_of(vehicle, route, i) {
+      every leg in job_legs_of(vehicle, route, i) {
         any job in listed { job.leg == leg and job.task.value == tasks[i] }
       }
     })
     and (every job in listed {
       any i in 0..count {
-        tasks[i] == job.task.value and jobs_of(vehicle, route, i).has(job.leg)
+        tasks[i] == job.task.value and job_legs_of(vehicle, route, i).has(job.leg)
       }
     })
-    and listed.size == range_list(0, count).sum(i => jobs_of(vehicle, route, i).size)
+    and listed.size == range_list(0, count).sum(i => job_legs_of(vehicle, route, i).size)
 }
 
-spec fn jobs_of(vehicle: Vehicle, route: Route, i: Int) -> [Int] {
+spec fn job_legs_of(vehicle: Vehicle, route: Route, i: Int) -> [Int] {
   task = vehicle.schedule.tasks.get(i) else return []
-  planned_jobs(task, vehicle.progress[i], route)
+  planned_job_legs(task, vehicle.progress[i], route)
 }
 
 // Whether the logbook would take this as a job for the day of departure.

@@ -25,7 +25,7 @@ proof fn later_job_lasts_longer(
   late: Int,
   leg: Int,
 ) {
-  require start.done_on <= route.departs, no_job <= early <= late < leg < route.legs.size
+  require start.done_on <= route.departs, no_leg <= early <= late < leg < route.legs.size
 
   claim if is_overdue_after(task, start, route.legs, late, leg) {
     is_overdue_after(task, start, route.legs, early, leg)
@@ -55,7 +55,7 @@ proof fn lasting_task_gets_round(task: Task, start: Progress, route: Route) {
       is_overdue_by(task, start, route.legs, leg)
     }
   } by {
-    later_job_lasts_longer(task, start, route, no_job, last_stop(task, route.legs, leg), leg)
+    later_job_lasts_longer(task, start, route, no_leg, last_stop(task, route.legs, leg), leg)
   }
 }
 
@@ -71,7 +71,9 @@ proof fn overdue_task_cannot_get_round(task: Task, start: Progress, route: Route
 proof fn latest_jobs_can_be_done(task: Task, start: Progress, legs: [Leg], count: Int) {
   require gets_round(task, start, legs), 0 <= count <= legs.size
 
-  claim every job in latest_jobs(task, start, legs, count) { can_be_done(task, legs, job) }
+  claim every job_leg in latest_job_legs(task, start, legs, count) {
+    can_be_done(task, legs, job_leg)
+  }
 }
 
 // Gathers the facts above that `needs_of` relies on.
@@ -86,7 +88,9 @@ proof fn facts_about_needs(task: Task, progress: Progress?, route: Route) {
     gets_round(task, start, route.legs)
   }
 
-  claim every job in planned_jobs(task, progress, route) { can_be_done(task, route.legs, job) }
+  claim every job_leg in planned_job_legs(task, progress, route) {
+    can_be_done(task, route.legs, job_leg)
+  }
 
   if progress is some(start) {
     lasting_task_gets_round(task, start, route)
@@ -101,19 +105,20 @@ proof fn facts_about_needs(task: Task, progress: Progress?, route: Route) {
   }
 }
 
-// Whether these jobs, in any order, keep the task from being overdue by the end of the leg.
-spec fn is_saved_by(task: Task, start: Progress, legs: [Leg], jobs: [Int], leg: Int) -> Bool {
-  not is_overdue_by(task, start, legs, leg) or any job in jobs {
-    0 <= job < leg and not is_overdue_after(task, start, legs, job, leg)
+// Whether jobs after these legs, in any order, keep the task from being overdue by the end of the
+// leg.
+spec fn is_saved_by(task: Task, start: Progress, legs: [Leg], job_legs: [Int], leg: Int) -> Bool {
+  not is_overdue_by(task, start, legs, leg) or any job_leg in job_legs {
+    0 <= job_leg < leg and not is_overdue_after(task, start, legs, job_leg, leg)
   }
 }
 
 proof fn latest_jobs_are_enough(task: Task, start: Progress, legs: [Leg], count: Int) {
   require gets_round(task, start, legs), 0 <= count <= legs.size
 
-  spec jobs = latest_jobs(task, start, legs, count)
-  claim no_job <= last_job(jobs) < count
-  claim every leg in 0..count { is_saved_by(task, start, legs, jobs, leg) }
+  spec job_legs = latest_job_legs(task, start, legs, count)
+  claim no_leg <= last_job_leg(job_legs) < count
+  claim every leg in 0..count { is_saved_by(task, start, legs, job_legs, leg) }
 
   if count > 0 { latest_jobs_are_enough(task, start, legs, count - 1) }
 }
