@@ -15,7 +15,7 @@ import ./route { has_room_for, hours_on, km_on }
 import ./spares { Spare }
 import ./status
 import ./task { Progress, Task, TooMuchWear, exceeds }
-import ./vehicle { Job, Problem, Vehicle }
+import ./vehicle { Job, Problem, Vehicle, begins }
 import ./warnings { Warnings }
 import ./wear { Trip, Wear }
 

@@ -7,7 +7,7 @@ part schedule_lemmas
 import json { Json }
 import time { Date }
 import ./spares { Spare }
-import ./task { Limits, Task }
+import ./task { Limits, Task, needs_own_name }
 import ./wear { Factors }
 
 pub type Name = Text
@@ -360,10 +360,9 @@ internal fn Schedule.names_for(self, tasks: [Text], on: Date) -> List<Text> {
   names
 }
 
-// Before its `since` no service does a task, so it has to be named even if its service is.
+// A task that's done is named unless a service that's named would do it.
 fn needs_naming(item: Item, done: Set<Text>, implied: Set<Text>, on: Date) -> Bool {
-  is_too_early = item.since is some(since) and on < since
-  done.has(item.name) and (is_too_early or not implied.has(item.name))
+  done.has(item.name) and (needs_own_name(item.since, on) or not implied.has(item.name))
 }
 
 // Returns these tasks' names, and those of the services that hold no other task, however deep.

@@ -65,6 +65,9 @@ pub spec fn Task.is_as_of(self, progress: Progress, latest: Date) -> Bool {
   }
 }
 
+// Before a task's `since` no service does it, so a job has to name the task itself.
+internal fn needs_own_name(since: Date?, on: Date) -> Bool { since is some(first) and on < first }
+
 pub fn Task.margin(self, progress: Progress, on: Date) -> Margin {
   // What's left and what's been used add up to each limit that the task has.
   claim is_rest_of(@limits.km, 10_000, result.km?.units, progress.wear.km.units)

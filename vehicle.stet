@@ -6,7 +6,7 @@ import json { Json }
 import time { Date }
 import ./odometer { Odometer }
 import ./schedule { Schedule }
-import ./task { Progress, Task, TooMuchWear, wears_out }
+import ./task { Progress, Task, TooMuchWear, needs_own_name, wears_out }
 import ./wear { Amount, Trip, Wear }
 
 pub type Entry = trip(Trip) | job(Job) | reading(Reading) | odometer_replaced(Replacement)
@@ -209,12 +209,17 @@ spec fn Vehicle.makes_sense(self, entry: Entry) -> Bool {
   }
 }
 
-// A job does the tasks that it names. From a task's `since` on, naming a service that holds it is
-// enough. What was left undone wins over both.
+// A job begins the tasks that it names. From a task's `since` on, naming a service that holds it is
+// enough. `begun` is all that the job's names hold. This checks the code's `needs_own_name`, so
+// it mustn't call that.
+internal spec fn begins(job: Job, task: Task, begun: Set<Text>) -> Bool {
+  if task.since is some(since) and job.date < since { return job.done.has(task.name) }
+  begun.has(task.name)
+}
+
 spec fn completes(job: Job, task: Task, schedule: Schedule) -> Bool {
   if schedule.expand(job.left_undone).has(task.name) { return false }
-  if task.since is some(since) and job.date < since { return job.done.has(task.name) }
-  schedule.expand(job.done).has(task.name)
+  begins(job, task, schedule.expand(job.done))
 }
 
 // Every name is in the schedule, and all that was left undone is part of the job.
@@ -313,8 +318,12 @@ fn Vehicle.complete(edit self, job: Job) {
   @latest = job.date
   undone = @schedule.expand(job.left_undone)
   for i, task in @schedule.tasks {
-    is_too_early = task.since is some(since) and job.date < since
-    is_begun = if is_too_early { job.done.has(task.name) } else { begun.has(task.name) }
+    is_begun = if needs_own_name(task.since, job.date) {
+      job.done.has(task.name)
+    } else {
+      begun.has(task.name)
+    }
+
     if is_begun and not undone.has(task.name) { @progress[i] = Progress { done_on: job.date } }
   }
 }

@@ -127,8 +127,7 @@ spec fn is_for_departure(job: Job, vehicle: Vehicle, route: Route) -> Bool {
 // Whether the job does the required tasks and no other. `begun` is all that its names hold.
 spec fn does_the_required_work(job: Job, begun: Set<Text>, vehicle: Vehicle, route: Route) -> Bool {
   every i, task in vehicle.schedule.tasks {
-    is_too_early = task.since is some(since) and job.date < since
-    is_done = if is_too_early { job.done.has(task.name) } else { begun.has(task.name) }
-    is_done == (task.is_mandatory and is_for_workshop(task, vehicle.progress[i], route))
+    begins(job, task, begun)
+      == (task.is_mandatory and is_for_workshop(task, vehicle.progress[i], route))
   }
 }
