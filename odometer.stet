@@ -30,7 +30,13 @@ pub fn Odometer.unexplained_km(self, reading: Amount) -> Amount {
   if shown > @logged_since { shown - @logged_since } else { 0 }
 }
 
-// Counts on from this reading, which may be that of another odometer.
+// Adds the km that no trip explains, and counts on from this reading. Returns none if the distance
+// is too large to hold.
+internal fn Odometer.after_reading(self, reading: Amount) -> Odometer? {
+  Odometer { distance: try Hundredths.checked_add(@distance, @unexplained_km(reading)), reading }
+}
+
+// Counts on from this reading, and adds nothing. It's for a new odometer, whatever that shows.
 pub fn Odometer.restarted_at(self, reading: Amount) -> Odometer {
   Odometer { distance: @distance, reading }
 }

@@ -190,7 +190,7 @@ pub fn Vehicle.record(edit self, entry: Entry) fails Problem {
 
   @check_not_past(entry.date())
   match entry {
-    :trip(trip) => @drive(trip.date, trip.km, task => task.factors.wear_from(trip))
+    :trip(trip) => @drive(trip)
     :job(job) => @complete(job)
     :reading(reading) => @read_odometer(reading.date, reading.odometer)
     :odometer_replaced(replacement) => {
@@ -274,10 +274,28 @@ pub fn Vehicle.check_not_past(self, date: Date) fails Problem {
   if @latest is some(latest) and date < latest { fail Problem.out_of_order(date, latest) }
 }
 
-fn Vehicle.drive(edit self, date: Date, km: Amount, wear_on: pure fn(Task) -> Wear) {
+fn Vehicle.drive(edit self, trip: Trip) {
+  proved require not @is_past(trip.date)
+
+  odometer = @odometer.after_trip(trip.km) else fail Problem.too_large
+  @add_wear(trip.date, task => task.factors.wear_from(trip))
+  @odometer = odometer
+}
+
+fn Vehicle.read_odometer(edit self, date: Date, reading: Amount) {
   proved require not @is_past(date)
 
-  odometer = @odometer.after_trip(km) else fail Problem.too_large
+  if reading < @odometer.reading { fail Problem.ran_backward(reading, @odometer.reading) }
+  odometer = @odometer.after_reading(reading) else fail Problem.too_large
+  km = @odometer.unexplained_km(reading)
+  @add_wear(date, _ => Wear.of_unexplained(km))
+  @odometer = odometer
+}
+
+// Wears each task that has a record. It works on a copy, so that a refusal changes nothing.
+fn Vehicle.add_wear(edit self, date: Date, wear_on: pure fn(Task) -> Wear) {
+  proved require not @is_past(date)
+
   var after = @progress
   for i, task in @schedule.tasks {
     before = @progress[i] else continue
@@ -286,18 +304,8 @@ fn Vehicle.drive(edit self, date: Date, km: Amount, wear_on: pure fn(Task) -> We
     }
   }
 
-  @odometer = odometer
   @progress = after
   @latest = date
-}
-
-fn Vehicle.read_odometer(edit self, date: Date, reading: Amount) {
-  proved require not @is_past(date)
-
-  if reading < @odometer.reading { fail Problem.ran_backward(reading, @odometer.reading) }
-  km = @odometer.unexplained_km(reading)
-  @drive(date, km, _ => Wear.of_unexplained(km))
-  @odometer = @odometer.restarted_at(reading)
 }
 
 fn Vehicle.complete(edit self, job: Job) {

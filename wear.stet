@@ -37,11 +37,20 @@ pub data Factors {
   crossing_km: Amount = 0,  // what each river crossing adds to the distance
 }
 
+// What some driving has done to a part, and how much of that driving rests on a guess.
+//
+// The two tallies of guesses aren't wear, and only the warnings read them. They're here because
+// they have to grow with each entry that adds wear, and end with the job that takes it off. They
+// count km as driven, with no terrain, so they need only two decimal places where `km` has four.
+//
+// A km that's tallied also adds at least a km of wear, so neither tally can pass `km`, which is
+// `km.units / 100` in their units. That's why `plus` can add them with no test for overflow, and
+// why keeping them never gets an entry refused.
 pub data Wear {
   km: Worn = 0,
   hours: Worn = 0,
-  unexplained_km: Hundredths = 0,    // those of the km that no trip explains
-  km_without_hours: Hundredths = 0,  // those of trips with no hours, before terrain is counted
+  unexplained_km: Hundredths = 0,    // the km that no trip explains
+  km_without_hours: Hundredths = 0,  // the km of trips with no hours
 }
   where km >= 0 and hours >= 0,
     0 <= unexplained_km.units <= km.units / 100,
