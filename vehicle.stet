@@ -95,11 +95,9 @@ pub fn Vehicle.record(edit self, entry: Entry) fails Problem {
 
   // A trip adds its hours and its terrain to each task, by that task's own factors.
   claim if succeeds and entry is :trip(trip) {
-    every i, task in @schedule.tasks {
-      if @progress[i] is some(now) and (old @progress)[i] is some(was) {
-        now.wear == was.wear.plus(task.factors.wear_from(trip))
-      }
-    }
+    every_recorded_task(old self, self, (task, was, now) => {
+      now.wear == was.wear.plus(task.factors.wear_from(trip))
+    })
   }
 
   // A job resets the tasks that it completed, and leaves the others just as they were.
@@ -141,51 +139,43 @@ pub fn Vehicle.record(edit self, entry: Entry) fails Problem {
 
   // Each km that the vehicle gains counts against each task that has a record.
   claim if entry is not :job(_) {
-    every i in 0..@progress.size {
-      if @progress[i] is some(now) and (old @progress)[i] is some(was) {
-        now.wear.km.units - was.wear.km.units
-          >= 100 * (@odometer.distance.units - before.distance.units)
-      }
-    }
+    every_recorded_task(old self, self, (_, was, now) => {
+      now.wear.km.units - was.wear.km.units
+        >= 100 * (@odometer.distance.units - before.distance.units)
+    })
   }
 
   // The km that no trip explains count once, as good road, with an engine hour for each 25.
   claim if succeeds and entry is :reading(_) | :odometer_replaced(_) {
-    every i in 0..@progress.size {
-      if @progress[i] is some(now) and (old @progress)[i] is some(was) {
-        now.wear.km.units == was.wear.km.units + 100 * km_added(before, entry)
-          and 25 * (now.wear.hours.units - was.wear.hours.units) == 100 * km_added(before, entry)
-      }
-    }
+    every_recorded_task(old self, self, (_, was, now) => {
+      now.wear.km.units == was.wear.km.units + 100 * km_added(before, entry)
+        and 25 * (now.wear.hours.units - was.wear.hours.units) == 100 * km_added(before, entry)
+    })
   }
 
   // Each task that has a record is told of just the km that no trip explains, and just those of a
   // trip with no hours, whatever the terrain.
   claim if succeeds and entry is not :job(_) {
-    every i in 0..@progress.size {
-      if @progress[i] is some(now) and (old @progress)[i] is some(was) {
-        unexplained = now.wear.unexplained_km.units - was.wear.unexplained_km.units
-        without_hours = now.wear.km_without_hours.units - was.wear.km_without_hours.units
-        if entry is :trip(trip) {
-          unexplained == 0 and without_hours == if trip.hours == 0 { trip.km.units } else { 0 }
-        } else {
-          unexplained == km_added(before, entry) and without_hours == 0
-        }
+    every_recorded_task(old self, self, (_, was, now) => {
+      unexplained = now.wear.unexplained_km.units - was.wear.unexplained_km.units
+      without_hours = now.wear.km_without_hours.units - was.wear.km_without_hours.units
+      if entry is :trip(trip) {
+        unexplained == 0 and without_hours == if trip.hours == 0 { trip.km.units } else { 0 }
+      } else {
+        unexplained == km_added(before, entry) and without_hours == 0
       }
-    }
+    })
   }
 
   // A task wears out on the date of the first entry that takes it to a limit.
   claim if succeeds and entry is not :job(_) {
-    every i, task in @schedule.tasks {
-      if @progress[i] is some(now) and (old @progress)[i] is some(was) {
-        if wears_out(task.limits, now.wear) and not wears_out(task.limits, was.wear) {
-          now.worn_out_on == entry.date()
-        } else {
-          now.worn_out_on == was.worn_out_on
-        }
+    every_recorded_task(old self, self, (task, was, now) => {
+      if wears_out(task.limits, now.wear) and not wears_out(task.limits, was.wear) {
+        now.worn_out_on == entry.date()
+      } else {
+        now.worn_out_on == was.worn_out_on
       }
-    }
+    })
   }
 
   @check_not_past(entry.date())
@@ -197,6 +187,17 @@ pub fn Vehicle.record(edit self, entry: Entry) fails Problem {
       @read_odometer(replacement.date, replacement.old_reading)
       @odometer = @odometer.restarted_at(replacement.new_reading)
     }
+  }
+}
+
+// Whether this holds of each task that has a record both before and after an entry.
+spec fn every_recorded_task(
+  before: Vehicle,
+  after: Vehicle,
+  holds: fn(Task, Progress, Progress) -> Bool,
+) -> Bool {
+  before.progress.size == after.progress.size and every i, task in after.schedule.tasks {
+    if before.progress[i] is some(was) and after.progress[i] is some(now) { holds(task, was, now) }
   }
 }
 
