@@ -1,19 +1,15 @@
 # Safari Vehicle Service Due
 
-A library, with a small command, that replays a vehicle's trips and workshop jobs into due dates for
-nested services, and says what must be done before it leaves on a long circuit, what must be done at
-stops on the way, and which spares to load.
+This program tells a workshop's foreman what must be done to a vehicle before it leaves on a long
+circuit, what the driver must do at stops on the way, and which spares to load. It works that out
+from three files, which are the service schedule, the vehicle's logbook and the planned route. It's
+a small command, and a library that other Stet programs can use.
 
-## Running it
+## Clearing a vehicle
 
-`stet build` writes the command to tmp/main. To see where each service and task stands (today, if
-`--on` is left out), and what a route needs:
+Run `stet build` once, which writes the command to tmp/main. Then plan the route:
 
-    tmp/main status examples/schedule.json examples/logbook.json --on 2027-01-07
-    tmp/main plan examples/schedule.json examples/logbook.json examples/route.json
-
-The second prints:
-
+    $ tmp/main plan examples/schedule.json examples/logbook.json examples/route.json
     Land Cruiser T 412 DKS, 2027-01-09 to 2027-01-30, 1,650 km
     NOT CLEARED until the required work is done and logged
 
@@ -32,97 +28,66 @@ The second prints:
     Log when done, changing the date if the work was done earlier:
       {"type": "job", "date": "2027-01-09", "done": ["bush check", "air filter", "axle oil"]}
 
-Once the work is done, paste that line at the end of the logbook's `entries`, after a comma, and run
-`plan` again to clear the vehicle. It has just the required work, and names a service in place of
-its tasks if all of them are required. Before a task's `since` its service doesn't do it, so it's
-named as well. Only this verdict has a job to log.
+When the work is done, paste that last line at the end of the logbook's `entries`, after a comma. If
+the work was done before the day of departure, give its true date and put it in order of date, since
+a task's days count from then. examples/logbook_with_job.json has the line pasted in. Always plan
+again, because only that clears the vehicle:
 
-The line is dated the day of departure. If the work was done earlier, change the date to that day,
-since a task's days count from the date in the logbook. Otherwise a check that lasts 21 days, and
-was done two days early, is cleared for a 21-day route and overdue for the last two. The entry then
-goes in order of date, which may not be at the end: below the trips that were made before the work,
-and above those made after it. Always plan again, as early work may not last the route, and a date
-before a task's `since` needs that task's own name.
-
-If the route has stops, as examples/route_with_stops.json does, the plan also says what the driver
-does where, and the spares:
-
-    On the road:
-      Ndutu, 2027-01-14     torque suspension
-      Ndutu, 2027-01-14     air filter
-      Seronera, 2027-01-19  grease driveline
-
-    Spares to load:
-      filter element    1
-      grease cartridge  2
-
-These assume that all the work listed before departure is done that day, even what's only advised.
-Planned work isn't a record, so log each job after its leg, by the task's own name.
-
-A leg that has the same place and date as any other is named with its number, in jobs and in
-reasons, as in `Ndutu (leg 2), 2027-01-14`. Places match exactly, so spell each one the same way
-throughout. A leg with no place is `leg 2, 2027-01-14`.
-
-The verdict is the first of these that applies. Optional tasks never change it.
-
-| When | The report | The library | Exit |
-|-|-|-|-|
-| A mandatory task can't get round, even if it's done first and at every stop that can do it | `NOT CLEARED, and no work beforehand is enough for this route` | `route_too_long` | 1 |
-| Work is required before departure | `NOT CLEARED until the required work is done and logged` | `work_needed` | 1 |
-| A mandatory task has a job on the road | `CLEARED, provided that the work on the road is done` | `cleared_with_road_work` | 0 |
-| Otherwise | `CLEARED` | `cleared` | 0 |
-
-A status exits with 0. Bad input gives 2, and lost output 3. The command writes no files.
-
-A plan ignores today's date. It answers for the dates in its route, which it prints, so an old route
-file can clear a vehicle that's overdue today.
-
-## Warnings
-
-When what a task has left rests on a guess, a status ends with this section, and a plan begins with
-it, whatever the verdict:
+    $ tmp/main plan examples/schedule.json examples/logbook_with_job.json examples/route.json
+    Land Cruiser T 412 DKS, 2027-01-09 to 2027-01-30, 1,650 km
+    CLEARED
 
     Warnings:
-      km that no trip explains, counted as good road: 50
-      km of trips with no engine hours: 3,000
-      km of this route with no engine hours: 1,200
+      km that no trip explains, counted as good road: 4,560
 
-- The first is the most km that only a reading or an `old_reading` shows, of any one task with a
-  limit in km or hours, since it was last done. If they were rough or slow, the task has less left
-  than is shown. Log the missing trips above that entry.
-- The second is the most km of trips with exactly 0 hours, of any one task with a limit in hours,
-  since it was last done. They used none of its hours, so fill in the hours.
-- The third is the km of all the legs with exactly 0 hours. It's only in a plan, and only if some
-  task has a limit in hours.
+    Advised:
+      roof seals  major  overdue by Mara River, 2027-01-24
 
-For the first two, optional tasks count and tasks with no record don't, and a plan has the same
-figures as a status, whatever work it lists. These km ignore terrain. A line whose figure is 0 is
-left out, and so is a section with no lines. A warning never changes a verdict or an exit code.
+If the route has stops at camps or garages, the plan also says what the driver does at each:
 
-No warning doesn't mean that the logbook is right. Too few hours go unseen, such as 1 for a trip of
-3,000 km. So does a trip that's logged below the reading that covers it, which hides as many
-unexplained km at the next reading, even after a job.
+    $ tmp/main plan examples/schedule.json examples/logbook_with_job.json examples/route_with_stops.json
+    Land Cruiser T 412 DKS, 2027-01-09 to 2027-01-30, 2,510 km
+    CLEARED, provided that the work on the road is done
+
+    Warnings:
+      km that no trip explains, counted as good road: 4,560
+
+    Advised:
+      roof seals  major  overdue by Kogatende, 2027-01-25
+
+    On the road:
+      Seronera, 2027-01-19   grease driveline
+      Kogatende, 2027-01-25  torque suspension
+      Kogatende, 2027-01-25  air filter
+
+    Spares to load:
+      grease cartridge  2
+      filter element    1
+
+Those jobs assume that all the work listed before departure is done that day, even what's only
+advised. Planned work isn't a record, so log each job after its leg, by the task's own name.
+
+To see where each service and task stands, ask for a status. Without `--on`, it's for today.
+
+    tmp/main status examples/schedule.json examples/logbook.json --on 2027-01-07
 
 ## The files
 
-They're JSON, and examples/ has one of each. A field that isn't known is refused.
+They're JSON, and examples/ has each kind. A field that isn't known is refused. NOTES.md has the
+finer rules, such as the range of each number.
 
 **A schedule** lists `services`, smallest first. Each has a `name`, its limits in `every` (any of
 `km`, `hours` and `days`), the earlier services that it `includes`, and its own `tasks`. A task has
-a `name`, and may have:
-- `every`, to add to its service's limits or replace some of them
-- `wear`, with factors for `dust` and `corrugation`, and the `crossing_km` that a river crossing adds
-- `"mandatory": false`, so that it's advised but never holds the vehicle back
-- `since`, the first day on which a service covers it, such as `"2027-01-07"`. A job before that day
-  only does the task if it names the task itself. It's reported, and counts for clearance, on every
-  day, even an earlier one
-- `"in_camp": true`, so that a camp can do it. A garage can do any task
-- `spares` that are used each time it's done, such as `[{"name": "grease cartridge", "count": 2}]`
+a `name`, and may have these fields:
 
-Old jobs are read against the schedule as it is now, and the program can't see a change that it
-isn't told of. So give a task a `since` when you add it, or move it to another service. When you
-make a service include another, put that one in `left_undone` of the earlier jobs that would now
-cover it. Otherwise the work counts as done in them.
+| Field | What it means |
+|-|-|
+| `every` | These limits add to its service's, or replace some of them. |
+| `wear` | Its factors for `dust` and `corrugation` multiply km and hours, and each river crossing adds its `crossing_km`. |
+| `mandatory` | If it's `false`, the task is only advised, and never holds the vehicle back. |
+| `since` | This date is the first on which a service covers the task. An earlier job only does the task if it names the task itself. |
+| `in_camp` | If it's `true`, a camp can do the task. A garage can do any task. |
+| `spares` | These are used each time it's done, as in `[{"name": "grease cartridge", "count": 2}]`. |
 
 **A logbook** has the `vehicle`, its first `odometer` reading, and `entries` in order of `date`:
 
@@ -133,18 +98,81 @@ cover it. Otherwise the work counts as done in them.
 | `reading` | `odometer`. Log it after the trips that it covers |
 | `odometer_replaced` | `old_reading` and `new_reading` |
 
-Km that a reading or an `old_reading` shows, and no trip explains, count on that entry's day as good
-road, with one engine hour for each 25 km. That's a guess, and any dust, corrugation and crossings on
-those km are still missed, so log the trips. Trips and legs keep the hours that they give, even 0.
+A mandatory task that the logbook never shows as done is required before departure, so begin a new
+vehicle's logbook with a job that covers everything.
+
+Km that a reading or an `old_reading` shows, and no trip explains, are *unexplained*. They count on
+that entry's day as good road, with one engine hour for each 25 km. To keep them off a task that's
+about to be done, log a reading before the job.
 
 **A route** has the day that it `departs`, and `legs` with a trip's fields, ending at the workshop.
 A leg may also have a `stop` at its end, which is `"camp"` or `"garage"`.
 
+## Reading the reports
+
+A task is *due* at the first of its limits and *overdue* past it, so a route that uses up an
+interval exactly is cleared. A service goes by its own tasks, so an oil change that falls due makes
+the minor service due, and not the major one that includes it. The km and hours that a status shows
+as left are on good road, and are negative past the limit.
+
+A plan's verdict is the first of these that applies. Optional tasks never change it.
+
+| When | The report | The library | Exit |
+|-|-|-|-|
+| A mandatory task can't get round, even if it's done first and at every stop that can do it | `NOT CLEARED, and no work beforehand is enough for this route` | `route_too_long` | 1 |
+| Work is required before departure | `NOT CLEARED until the required work is done and logged` | `work_needed` | 1 |
+| A mandatory task has a job on the road | `CLEARED, provided that the work on the road is done` | `cleared_with_road_work` | 0 |
+| Otherwise | `CLEARED` | `cleared` | 0 |
+
+A status exits with 0. Bad input gives 2, and lost output 3. The command writes no files.
+
+Only the second verdict has a job to log. That job has just the required work, and names a service
+in place of its tasks if all of them are required. A task whose `since` is after the day of
+departure is named as well. If you change the job's date to before a task's `since`, name that task
+too.
+
+A leg that has the same place and date as any other is named with its number, in jobs and in
+reasons, as in `Ndutu (leg 2), 2027-01-14`. Places match exactly, so spell each one the same way
+throughout. A leg with no place is `leg 2, 2027-01-14`.
+
+When what a task has left rests on a guess, a status ends with warnings, and a plan begins with
+them. They never change a verdict or an exit code. Their km ignore terrain, and a figure of 0 is
+left out.
+
+| The warning | Its figure |
+|-|-|
+| `km that no trip explains, counted as good road` | The most unexplained km of any one task with a limit in km or hours, since it was last done. Log the missing trips above the reading. |
+| `km of trips with no engine hours` | The most km of trips with exactly 0 hours, of any one task with a limit in hours, since it was last done. They used none of its hours, so fill those in. |
+| `km of this route with no engine hours` | The km of all the legs with exactly 0 hours. It's only in a plan, and only if some task has a limit in hours. |
+
+For the first two, optional tasks count and tasks with no record don't. A plan has the same figures
+as a status, whatever work it lists.
+
+## Limits to know about
+
+- **A plan ignores today's date.** It answers for the dates in its route, which it prints, so an old
+  route file can clear a vehicle that's overdue today.
+- **Old jobs are read against today's schedule.** So give a task a `since` when you add it, or move
+  it to another service. When you make a service include another, put that one in `left_undone` of
+  the earlier jobs that would now cover it. Otherwise the work counts as done in them.
+- **A task counts for clearance before its `since`.** It's reported on every day, so a mandatory
+  task that's added for next year holds the vehicle back now, until a job names it.
+- **Unexplained km are a guess, and too few hours go unseen.** If those km were rough or slow, a
+  task has less left than is shown. A trip keeps the hours that it gives, and only 0 gets a warning,
+  so 1 hour for 3,000 km doesn't.
+- **A trip that's logged below its reading counts twice, and can hide later km.** As many
+  unexplained km then go unseen at the next reading, even after a job. Trips on a dead odometer hide
+  km in the same way if it's mended with no reading, so log one then.
+- **The workshop comes first where that saves a job on the road.** So a short route can be held back
+  where a longer one is cleared. Say that a task lasts 1,000 km, has used 500, and can be done at a
+  camp 400 km out. With 400 km more to go, it's required before departure, which saves the job in
+  camp. With 700 km more, that job is needed anyway, so the vehicle is cleared.
+
 ## The library
 
-It's the modules at the top of this folder, and touches no files and no clock. The command is in
-src/. In your own Stet project, run `stet add DIR safari/service_due`, where DIR is this folder.
-Then:
+The library is the modules at the top of this folder, with their parts in departure/. It touches no
+files and no clock. The command is in src/. In your own Stet project, run
+`stet add DIR safari/service_due`, where DIR is this folder. Then you can write:
 
     import safari/service_due
     import safari/service_due/departure
@@ -167,8 +195,9 @@ Each of a route's legs is a `Leg { trip, stop }`. test/library.sh has a whole pr
 
 ## What's proved, and what's tested
 
-These are proved of the library, for all input, once the files have been read. They take the logbook
-at its word, so a wrong date or a missing trip can still clear a vehicle that should stay.
+The compiler proves the rules below of the library, for all input, once the files have been read.
+They take the logbook at its word, so a wrong date or a missing trip can still clear a vehicle that
+should stay. `stet prove` checks the proofs, and `stet test --scripts` runs the tests.
 - **The schedule.** Its tasks are just those that the foreman wrote, with their own factors, whether
   they're mandatory, their `since`, `in_camp` and `spares`, and their own limits or else their
   service's. A schedule is accepted if and only if it meets the rules in NOTES.md and each service
@@ -186,8 +215,7 @@ at its word, so a wrong date or a missing trip can still clear a vehicle that sh
 - **Odometers.** No entry lowers the vehicle's distance, no trip is lost from it, and a new
   odometer's first reading makes no difference to it. If a reading has risen by more than the trips
   logged since the last one, the extra km count once against every task that has a record, as good
-  road with one engine hour for each 25 km. Only those totals are compared. So a trip that's logged
-  after the reading that covers it counts twice, and can hide unexplained km at the next reading.
+  road with one engine hour for each 25 km. Only those totals are compared.
 - **Due dates.** A task is due once any of its limits is reached, and overdue once any is passed.
   Its due date is the day that its days run out, or that of the entry which took it to a limit in km
   or hours, whichever is first. The km, hours and days that are left are exact.
@@ -198,11 +226,11 @@ at its word, so a wrong date or a missing trip can still clear a vehicle that sh
 - **Work before departure.** The plan lists a task, mandatory or not, if and only if it has no
   record, is overdue, can't be kept from going overdue by stops alone, or would need fewer jobs on
   the road if done that day. The reason that's given, and any leg in it, are right.
-- **Clearance.** The vehicle is *cleared*, perhaps with work on the road, if and only if no mandatory
-  task is listed before departure. It gets a plain `CLEARED` if and only if every mandatory task has
-  a record and, with no work at all, wouldn't be overdue at the end of any leg. The route is called
-  too long if and only if a mandatory task *can't get round*, which means that it would be overdue
-  even if done before departure and at every stop that can do it.
+- **Clearance.** The vehicle is *cleared*, perhaps with work on the road, if and only if no
+  mandatory task is listed before departure. It gets a plain `CLEARED` if and only if every
+  mandatory task has a record and, with no work at all, wouldn't be overdue at the end of any leg.
+  The route is called too long if and only if a mandatory task *can't get round*, which means that
+  it would be overdue even if done before departure and at every stop that can do it.
 - **Jobs on the road.** Each task's jobs are at the last stop that can do it before it would be
   overdue, and one that can't get round has none. The plan has just those jobs, in order of leg. No
   job is planned where it can't be done, and no other choice of stops gets a task round with fewer,
@@ -211,8 +239,8 @@ at its word, so a wrong date or a missing trip can still clear a vehicle that sh
   that have no record or would be overdue at the end of a leg.
 - **The work is enough,** unless the route is called too long. A job on the day of departure that
   names each required task is accepted and clears the vehicle, even if it does more. Log just the
-  required work, and then each leg and its jobs as planned, by the tasks' own names, and no mandatory
-  task is shown as overdue on arriving at the end of any leg.
+  required work, and then each leg and its jobs as planned, by the tasks' own names, and no
+  mandatory task is shown as overdue on arriving at the end of any leg.
 - **The job to log.** A plan has one if and only if its verdict is `work_needed`. It's dated the day
   of departure, and is accepted as the next entry. It resets every required task, whatever its
   `since`, leaves every other task as it was, and clears the vehicle.
@@ -235,6 +263,7 @@ chosen to be 0 if and only if the verdict is one of the two that clear. These ar
   the schedule's order
 - the printed reports, including their warnings and the names that tell legs apart
 - that the job to log reads back as it's printed, and which reason a refusal gives
+- that the plans above are what their commands print
 
 These are checked at run time, as each value is made or read: the ranges of numbers, that a name
 isn't blank and has no control characters, and that a route has legs, in order of date.

@@ -1,6 +1,6 @@
-// What a run of trips and readings does to the tasks, and that the warnings miss none of it. That
-// takes several calls to state, so `after_driving` makes the real ones. Nothing calls it, and it's
-// only here to be proved.
+// What a run of trips and readings does to the tasks, and that the warnings report its guesses.
+// That takes several calls to state, so `after_driving` makes the real ones. Nothing calls it, and
+// it's only here to be proved.
 
 part of warnings
 

@@ -9,6 +9,7 @@ with scenarios
 
 const schedule_json: [u8] = embed "../examples/schedule.json"
 const logbook_json: [u8] = embed "../examples/logbook.json"
+const logbook_with_job_json: [u8] = embed "../examples/logbook_with_job.json"
 const route_json: [u8] = embed "../examples/route.json"
 
 const empty_logbook = `{"vehicle": "T 1", "odometer": 0, "entries": []}`
@@ -21,13 +22,6 @@ pub fn with_files(files: [(Str, [u8])], scene: fn(), time_zone: Str = "UTC") {
 fn with_examples(scene: fn(), time_zone: Str = "UTC") {
   files = [("schedule", schedule_json), ("logbook", logbook_json), ("route", route_json)]
   with_files(files, scene, time_zone)
-}
-
-// The example logbook, with this entry added at its end.
-fn logbook_ending_with(entry: Str) -> Text {
-  var logbook = json.parse(logbook_json).tree()
-  expect logbook.push_at(["entries"], json.parse(entry).tree())
-  logbook.json()
 }
 
 // One of the example files, with the field at this path changed.
@@ -96,7 +90,12 @@ test "plan lists the work, and clears the vehicle once that's logged" {
     expect run_command("plan schedule logbook route")
       == CommandResult { exit_code: 1, stdout: heading + required + advised + log_section(job) }
 
-    write_file("logbook", logbook_ending_with(job))
+    // The second example logbook is the first, with just that line pasted in.
+    var pasted = json.parse(logbook_json).tree()
+    expect pasted.push_at(["entries"], json.parse(job).tree())
+    expect json.equals(pasted.json(), logbook_with_job_json) and logbook_with_job_json.contains(job)
+
+    write_file("logbook", logbook_with_job_json)
     expect run_command("plan schedule logbook route")
       == CommandResult { stdout: heading + "CLEARED\n" + unexplained_section("4,560") + advised }
   })

@@ -1,7 +1,7 @@
 #!/bin/sh
 # Runs the built program on a large schedule, a logbook far longer than any vehicle's life, and very
-# long routes. Its totals, verdicts, jobs on the road, spares, names of legs, job to log and warnings
-# all have to come out exactly.
+# long routes. Its totals, verdicts, jobs on the road, spares, names of legs, job to log and
+# warnings all have to come out exactly.
 set -eu
 . "$(dirname "$0")/helpers.sh"
 
