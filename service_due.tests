@@ -7,8 +7,8 @@ const example_schedule: [u8] = embed "examples/schedule.json"
 const example_logbook: [u8] = embed "examples/logbook.json"
 const example_route: [u8] = embed "examples/route.json"
 
-// These three read a whole file around the objects that a test is about. They go in as they're
-// written, since some are meant to be wrong.
+// These helpers put JSON around the part that a test is about. That goes in just as it's written,
+// and not through a JSON writer, since it's often meant to be wrong.
 
 // The task's service has a limit of 1 km.
 fn schedule_with(task: Str) -> Schedule {
@@ -25,17 +25,12 @@ fn route_with(legs: [Str]) -> Route {
 
 // A task with one field beside its name.
 fn task_with(field: Str, value: Str) -> Text {
-  json.object().text("name", "oil").raw(field, value).finish()
+  `{"name": "oil", ` + "{json.quote(field)}: {value}}"
 }
 
 // A leg with one field beside those that it needs.
 fn leg_with(field: Str, value: Str) -> Text {
-  json.object().text("date", "2027-01-05").int("km", 1).raw(field, value).int("hours", 1).finish()
-}
-
-fn trip_of(km: Str, hours: Str, crossings: Str) -> Text {
-  trip = json.object().text("type", "trip").text("date", "2027-01-01")
-  trip.raw("km", km).raw("hours", hours).raw("crossings", crossings).finish()
+  `{"date": "2027-01-05", "km": 1, ` + "{json.quote(field)}: {value}" + `, "hours": 1}`
 }
 
 test "the example files are read" {
@@ -158,11 +153,20 @@ test "an entry with a slip in it is refused" {
 }
 
 test "a trip's numbers are accepted up to their largest, and no further" {
-  expect logbook_with([trip_of("10000000", "10000000", "10000")]) succeeds
-  expect logbook_with([trip_of("0", "0", "0")]) succeeds
-  expect logbook_with([trip_of("10000000.01", "0", "0")]) fails json.Error { .. }
-  expect logbook_with([trip_of("0", "10000000.01", "0")]) fails json.Error { .. }
-  expect logbook_with([trip_of("0", "0", "10001")]) fails json.Error { .. }
+  within = each(
+    `{"type": "trip", "date": "2027-01-01", "km": 10000000, "hours": 10000000, "crossings": 10000}`,
+    `{"type": "trip", "date": "2027-01-01", "km": 0, "hours": 0, "crossings": 0}`,
+  )
+
+  expect logbook_with([within]) succeeds
+
+  beyond = each(
+    `{"type": "trip", "date": "2027-01-01", "km": 10000000.01, "hours": 0, "crossings": 0}`,
+    `{"type": "trip", "date": "2027-01-01", "km": 0, "hours": 10000000.01, "crossings": 0}`,
+    `{"type": "trip", "date": "2027-01-01", "km": 0, "hours": 0, "crossings": 10001}`,
+  )
+
+  expect logbook_with([beyond]) fails json.Error { .. }
 }
 
 test "a logbook's trip can't have a stop, and the message says so" {
